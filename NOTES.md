@@ -1,0 +1,28 @@
+# Notes
+
+## Open questions
+SPEC.md leaves these open. Each has the answer that the program gives today.
+
+- **Does a deadline outrank sleep or a change freeze?** No. The replacement restarts late rather
+  than cut a warning short or restart in a freeze, and the report shows the missed deadline.
+- **Does a warning resume after sleep, or start again?** It starts again, since a minute left over
+  from yesterday is no warning. So a developer who keeps closing the lid can keep putting a restart
+  off. The bank may want a limit on that.
+- **Whose register does the command keep?** The Go module's. Both schedulers read it, and only the
+  decision is replaced.
+- **Does the original deadline still bind once a restart has cleared the original?** Yes, if its
+  successor had already arrived. A successor that arrives after that restart has only its own.
+- **Should a running build hold a restart back?** No. Neither scheduler sees builds. A developer
+  protects one by snoozing, and the report says what a restart cost.
+
+## Rules that must always hold
+The first five are promises of the replacement. The older scheduler breaks some of them, and
+finding where is the command's job.
+
+1. My desktop is never forced to restart until I've had a full warning, awake from start to end.
+2. An update that supersedes another never gives me my snoozes back, or moves the deadline later.
+3. One restart clears every update that was installed before it, and no other.
+4. My desktop is never forced to restart during a change freeze.
+5. A snooze that I was granted is honored unless a deadline comes first, and no snooze runs past one.
+6. A history is reported only if the two schedulers restart at different times in it, and no such
+   history that was explored goes uncounted.
