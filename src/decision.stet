@@ -1,0 +1,81 @@
+// The replacement for the Go scheduler's decision to wait, warn or restart. It reads the same
+// register, but counts superseded updates too, and knows about sleep and change freezes.
+
+import ./policy { Action, Policy }
+import ./updates { Update, last_snooze, restart_deadline, snoozes_used }
+
+// What the desktop knows, at a moment when it's awake.
+pub data Situation {
+  now: Int,
+  awake_since: Int = 0,
+  frozen_until: Int = 0,      // the end of the latest change freeze
+  warned_since: Int? = none,  // when the warning that's on the screen appeared
+}
+
+pub fn decide(policy: Policy, pending: [Update], situation: Situation) -> Action {
+  // **A full warning, awake, and no restart in a freeze.**
+  claim if result is :restart {
+    situation.warned_since is some(since)
+      and since + policy.warning <= situation.now
+      and situation.awake_since + policy.warning <= situation.now
+      and situation.frozen_until <= situation.now
+  }
+
+  // An installed update is never ignored, even if it has been superseded.
+  claim (result is :idle) == not pending.any(update => update.is_installed)
+
+  // A snooze is only cut short to leave room for a warning before the deadline.
+  claim if result is :warn(_) | :restart and last_snooze(pending) is some(snoozed_at) {
+    situation.now >= snoozed_at + policy.snooze
+      or restart_deadline(pending) is some(deadline) and situation.now + policy.warning >= deadline
+  }
+
+  // Only a freeze can put the warning off until it's too late for an installed update.
+  claim if result is :wait(until) {
+    situation.now < until and every update in pending {
+      if update.is_installed {
+        until + policy.warning <= max(update.due(), situation.frozen_until)
+      }
+    }
+  }
+
+  // A warning lasts no longer than it has to.
+  claim if result is :warn(until) {
+    situation.now < until
+      and until == max(warning_start(situation) + policy.warning, situation.frozen_until)
+  }
+
+  deadline = restart_deadline(pending) else return :idle
+
+  // The warning may run during the end of a freeze, so that the restart can follow at once.
+  var warn_from = situation.frozen_until - policy.warning
+  if last_snooze(pending) is some(snoozed_at) {
+    warn_from = max(warn_from, min(snoozed_at + policy.snooze, deadline - policy.warning))
+  }
+
+  if situation.now < warn_from { return :wait(warn_from) }
+
+  restart_at = max(warning_start(situation) + policy.warning, situation.frozen_until)
+  if situation.now < restart_at { :warn(restart_at) } else { :restart }
+}
+
+// A warning that sleep interrupted starts again when the desktop wakes.
+fn warning_start(situation: Situation) -> Int {
+  max(situation.warned_since else situation.now, situation.awake_since)
+}
+
+// Whether the warning has a snooze button.
+pub fn may_snooze(policy: Policy, pending: [Update], situation: Situation) -> Bool {
+  // Snoozes that were charged to a superseded update still count, and so does its deadline.
+  claim if result {
+    every update in pending {
+      update.snoozes < policy.max_snoozes
+        and (not update.is_installed or situation.now + policy.warning < update.due())
+    }
+  }
+
+  deadline = restart_deadline(pending) else return false
+  situation.warned_since is not none
+    and snoozes_used(pending) < policy.max_snoozes
+    and situation.now + policy.warning < deadline
+}
