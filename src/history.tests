@@ -1,0 +1,39 @@
+test "every kind of event reads back as it's shown" {
+  text = "download A due 4h; install A; install B due 1d replaces A; snooze; work 5m; "
+    + "sleep 8h; freeze 2h30m; build 3h; restart"
+  expect show(read(text)) == text
+}
+
+test "lines, blank parts and comments" {
+  expect read("# Monday\r\n  install A  due 90m ;;\n\nsnooze # lunch; restart\n")
+    == [:download_and_install(Arrival { name: "A", due_in: 90 }), :snooze]
+  expect read("").is_empty()
+}
+
+test "a mistake names its line and its event" {
+  expect read("snooze\nwork 5m; sleep 8 \n") fails BadHistory {
+    line: 2,
+    event: "sleep 8",
+    problem: :bad_span,
+  }
+}
+
+fn problem_in(text: Str) -> Problem? {
+  _ = read(text) catch e { return e.problem }
+  none
+}
+
+test problem_in {
+  "nap 5m"                                       => :unknown_event
+  "snooze 5m"                                    => :unknown_event
+  "download A"                                   => :unknown_event
+  "install"                                      => :unknown_event
+  "install A due 0m"                             => :bad_span
+  "install \x1b due 1h"                          => :bad_name
+  "install A due 1h; restart; download A due 1h" => :name_reused
+  "install A"                                    => :unknown_update
+  "install A due 1h replaces A"                  => :unknown_update
+  "install A due 1h; install A"                  => :already_installed
+  "download A due 1h; install B due 1h replaces A; install A" => :already_replaced
+  "install A due 1h; restart; install B due 1h replaces A" => none
+}
