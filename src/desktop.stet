@@ -1,0 +1,179 @@
+// Plays a history on a simulated desktop, under one scheduler or the other. The clock jumps from
+// one decision to the next, so a long wait costs no more than a short one.
+
+import ./decision { Situation }
+import ./history { Event }
+import ./legacy
+import ./policy { Action, Minutes, Policy }
+import ./register { Register }
+import ./updates { Update }
+
+pub type Scheduler = older | replacement
+
+pub data TimedEvent { at: Int, event: Event }
+
+pub data Restart {
+  is_forced: Bool,
+  situation: Situation,
+  cleared: List<Update>,
+  lost_work: Int,  // the minutes that unfinished builds had run for
+}
+
+pub type Response = decided(Action) | snooze_granted | snooze_refused | restarted(Restart)
+
+// `events_begun` places a response among the events, since several may share a minute.
+pub data TimedResponse { at: Int, events_begun: Size, response: Response }
+
+pub data Run {
+  events: List<TimedEvent>,
+  responses: List<TimedResponse>,
+  restarts: List<Restart>,
+  left_pending: List<Update>,
+}
+
+pub fn Run.restart_times(self) -> List<Int> { @restarts.map(restart => restart.situation.now) }
+
+// The scheduler's answer would keep the clock from moving on.
+pub data StuckScheduler {}
+
+// After the last event, the desktop stays awake until the scheduler has nothing left to do.
+pub fn play(policy: Policy, scheduler: Scheduler, events: [Event]) -> Run {
+  var desktop = Desktop(policy, scheduler)
+  for event in events { desktop.apply(event) }
+  while desktop.action is :wait(until) | :warn(until) { desktop.work_until(until) }
+
+  Run {
+    events: desktop.events,
+    responses: desktop.responses,
+    restarts: desktop.restarts,
+    left_pending: desktop.register.pending,
+  }
+}
+
+// A build stands still during sleep, so it's timed by the minutes spent awake.
+data Build { started: Int, ends: Int }
+
+type Desktop {
+  policy: Policy,
+  register: Register,
+  older: legacy.Scheduler?,  // none if the replacement decides
+  situation: Situation = Situation { now: 0 },
+  action: Action = :idle,
+  minutes_asleep: Int = 0,
+  builds: List<Build> = [],
+  events: List<TimedEvent> = [],
+  responses: List<TimedResponse> = [],
+  restarts: List<Restart> = [],
+}
+
+fn Desktop.new(policy: Policy, scheduler: Scheduler) -> Desktop {
+  updates = Register()
+  older = if scheduler is :older {
+    some(legacy.Scheduler.attach(updates.handle, policy))
+  } else {
+    none
+  }
+
+  Desktop { policy, register: updates, older }
+}
+
+fn Desktop.apply(edit self, event: Event) {
+  now = @situation.now
+  @events.push(TimedEvent { at: now, event })
+  match event {
+    :download(arrival) => @register.download(arrival.name, now + arrival.due_in, arrival.replaces)
+    :install(name) => @register.install(name, now)
+    :download_and_install(arrival) => {
+      @register.download(arrival.name, now + arrival.due_in, arrival.replaces)
+      @register.install(arrival.name, now)
+    }
+    :snooze => @snooze()
+    :restart => @restart(is_forced: false)
+    :sleep(minutes) => {
+      @situation.now += minutes
+      @situation.awake_since = @situation.now
+      @minutes_asleep += minutes
+    }
+    :freeze(minutes) => @situation.frozen_until = max(@situation.frozen_until, now + minutes)
+
+    // These two tell the scheduler nothing new.
+    :work(minutes) => return @work_until(now + minutes)
+    :build(minutes) => return @start_build(minutes)
+  }
+
+  @consult()
+}
+
+// Whatever falls due at `end` itself happens before the next event.
+fn Desktop.work_until(edit self, end: Int) {
+  while @action is :wait(until) | :warn(until) and until <= end {
+    @situation.now = until
+    @consult()
+  }
+
+  @situation.now = end
+}
+
+// Asks the scheduler what to do, and does it.
+fn Desktop.consult(edit self) {
+  var action = @decide()
+  if action is :restart {
+    @restart(is_forced: true)
+    action = @decide()
+  }
+
+  match action {
+    :idle => {}
+    :wait(until) | :warn(until) => if until <= @situation.now { fail StuckScheduler {} }
+    :restart => fail StuckScheduler {}
+  }
+
+  @situation.warned_since = if action is :warn(_) {
+    @situation.warned_since else @situation.now
+  } else {
+    none
+  }
+
+  if action != @action { @respond(:decided(action)) }
+  @action = action
+}
+
+fn Desktop.decide(edit self) -> Action {
+  if edit @older is some(older) { return older.decide(@situation.now) }
+  decision.decide(@policy, @register.pending, @situation)
+}
+
+fn Desktop.may_snooze(edit self) -> Bool {
+  if edit @older is some(older) { return older.may_snooze(@situation.now) }
+  decision.may_snooze(@policy, @register.pending, @situation)
+}
+
+fn Desktop.snooze(edit self) {
+  if not @may_snooze() { return @respond(:snooze_refused) }
+  @register.record_snooze(@situation.now)
+  @respond(:snooze_granted)
+}
+
+fn Desktop.start_build(edit self, minutes: Minutes) {
+  started = @minutes_awake()
+  @builds.push(Build { started, ends: started + minutes })
+}
+
+fn Desktop.restart(edit self, is_forced: Bool) {
+  awake = @minutes_awake()
+  lost_work = @builds.filter(build => awake < build.ends).sum(build => awake - build.started)
+  cleared = @register.record_restart()
+  restart = Restart { is_forced, situation: @situation, cleared, lost_work }
+  @restarts.push(restart)
+  @respond(:restarted(restart))
+
+  @builds.clear()
+  @situation.warned_since = none
+  @action = :idle
+}
+
+fn Desktop.minutes_awake(self) -> Int { @situation.now - @minutes_asleep }
+
+fn Desktop.respond(edit self, take response: Response) {
+  @responses.push(TimedResponse { at: @situation.now, events_begun: @events.size, response })
+}

@@ -1,0 +1,72 @@
+import ./legacy { Legacy }
+
+fn run(scheduler: Scheduler, text: Str) -> Run { play(Policy {}, scheduler, history.read(text)) }
+
+// When the older scheduler restarts, and when the replacement does.
+fn times(text: Str) -> (List<Int>, List<Int>) {
+  (run(:older, text).restart_times(), run(:replacement, text).restart_times())
+}
+
+test "they agree on an ordinary day" {
+  expect times("") == ([], [])
+  expect times("download A due 1h; work 1d") == ([], [])
+  expect times("install A due 1d") == ([15], [15])
+  expect times("install A due 1d; snooze; work 2h; snooze; work 2h; snooze") == ([255], [255])
+  expect times("install A due 1d; snooze; install B due 1h") == ([60], [60])
+  expect times("install A due 1d; work 5m; restart; install B due 1d") == ([5, 20], [5, 20])
+}
+
+test "a snooze in the minute that the warning ends is too late" {
+  expect times("install A due 1d; work 14m; snooze") == ([149], [149])
+  expect times("install A due 1d; work 15m; snooze") == ([15], [15])
+}
+
+test "sleep" {
+  expect times("install A due 1d; work 14m; sleep 1m") == ([15], [30])
+  expect times("install A due 1h; snooze; sleep 8h") == ([480], [495])
+  expect times("install A due 1d; snooze; sleep 8h") == ([495], [495])
+  expect times("install A due 1d; sleep 1h; work 14m; sleep 1h") == ([60], [149])
+}
+
+test "freezes, which may overlap" {
+  expect times("install A due 1h; freeze 3h") == ([15], [180])
+  expect times("freeze 3h; freeze 1h; install A due 1h") == ([15], [180])
+  expect times("freeze 3h; install A due 1h; work 5m; restart") == ([5], [5])
+}
+
+test "superseding" {
+  expect times("install A due 1d; snooze; install B due 1d replaces A") == ([15], [135])
+  expect times("download A due 1h; install B due 1d replaces A; snooze") == ([135], [60])
+  expect times("install A due 1h; download B due 1d replaces A") == ([], [15])
+}
+
+test "an update that's installed after its deadline still gets a warning" {
+  expect times("download A due 1h; work 2h; install A") == ([120], [135])
+}
+
+test "a restart clears what was installed before it, even during its warning" {
+  played = run(:replacement, "install A due 1d; download B due 1d; work 14m; install C due 1d")
+  expect played.restarts.map(restart => restart.cleared.map(update => update.name)) == [["A", "C"]]
+  expect played.left_pending.map(update => update.name) == ["B"]
+}
+
+fn lost_work(text: Str) -> List<Int> {
+  run(:replacement, text).restarts.map(restart => restart.lost_work)
+}
+
+test "a build only runs while the desktop is awake" {
+  expect lost_work("build 15m; install A due 1d") == [0]
+  expect lost_work("build 16m; install A due 1d; work 1h; install B due 1d") == [15, 0]
+  expect lost_work("build 1h; work 5m; build 1h; sleep 8h; install A due 1d") == [20 + 15]
+}
+
+test "a Go scheduler that would stop the clock is a failure" {
+  Legacy.decide.answer_next(each(:warn(0), :wait(-1)))
+  expect run(:older, "install A due 1h") fails StuckScheduler {}
+}
+
+test "a Go scheduler that keeps restarting is a failure" {
+  Legacy.decide.answer_next(:restart)
+  Legacy.decide.answer_next(:restart)
+  expect run(:older, "install A due 1h") fails StuckScheduler {}
+}
