@@ -1,0 +1,58 @@
+// Valid histories and policies for generated tests. The lengths are a few minutes, so that events
+// often land on the very minute that something falls due.
+
+import ./history { Arrival, Event }
+import ./policy { Policy }
+
+pub type Short = Int where 1 <= it <= 12
+pub type Few = Int where 0 <= it <= 3
+
+pub data SmallPolicy { warning: Short, snooze: Short, max_snoozes: Few }
+
+pub fn SmallPolicy.policy(self) -> Policy {
+  Policy { warning: @warning, snooze: @snooze, max_snoozes: @max_snoozes }
+}
+
+// A `Few` picks among the updates that the step could apply to.
+pub type Step =
+  | arrive(due_in: Short, is_installed: Bool)
+  | supersede(Few, due_in: Short, is_installed: Bool)
+  | install(Few)
+  | snooze
+  | restart
+  | work(Short)
+  | sleep(Short)
+  | freeze(Short)
+  | build(Short)
+
+pub fn events_for(steps: [Step]) -> List<Event> {
+  var events = List<Event>(), current = List<Text>(), downloaded = List<Text>()
+  for index, step in steps {
+    name = "U{index}"
+    match step {
+      :arrive(due_in, is_installed) | :supersede(_, due_in, is_installed) => {
+        var arrival = Arrival { name, due_in: 3 * due_in - 2 }
+        if step is :supersede(pick, _, _) and not current.is_empty() {
+          original = current.remove(pick % current.size)
+          downloaded.retain(other => other != original)
+          arrival.replaces = original
+        }
+
+        current.push(name)
+        if not is_installed { downloaded.push(name) }
+        events.push(if is_installed { :download_and_install(arrival) } else { :download(arrival) })
+      }
+      :install(pick) => if not downloaded.is_empty() {
+        events.push(:install(downloaded.remove(pick % downloaded.size)))
+      }
+      :snooze => events.push(:snooze)
+      :restart => events.push(:restart)
+      :work(minutes) => events.push(:work(minutes))
+      :sleep(minutes) => events.push(:sleep(minutes))
+      :freeze(minutes) => events.push(:freeze(minutes))
+      :build(minutes) => events.push(:build(minutes))
+    }
+  }
+
+  events
+}
