@@ -1,0 +1,69 @@
+// Judges what a scheduler did in a run. Both are held to the same standard.
+
+import ./desktop { Restart, Run }
+import ./policy { Policy }
+import ./updates { last_snooze, restart_deadline, snoozes_used }
+
+// The worst comes first. The developer suffers the first four, and the bank the rest.
+pub table Harm    | words: Str {
+  lost_work       | "LOSES WORK UNEXPECTEDLY"
+  short_warning   | "cuts the warning short"
+  in_freeze       | "restarts in a freeze"
+  broken_snooze   | "breaks a snooze"
+  extra_snooze    | "grants too many snoozes"
+  missed_deadline | "misses a deadline"
+}
+
+pub fn harms_in(policy: Policy, run: Run) -> List<Harm> {
+  Harm.all.filter(harm => {
+    run.restarts.any(restart => restart_does(policy, restart, harm))
+      or ending_does(policy, run, harm)
+  })
+}
+
+fn restart_does(policy: Policy, restart: Restart, harm: Harm) -> Bool {
+  match harm {
+    // A build that's killed after a fair warning is a loss, but not an unexpected one.
+    :lost_work => restart.lost_work > 0
+      and (is_short_warning(policy, restart)
+        or is_in_freeze(restart)
+        or breaks_snooze(policy, restart))
+    :short_warning => is_short_warning(policy, restart)
+    :in_freeze => is_in_freeze(restart)
+    :broken_snooze => breaks_snooze(policy, restart)
+    :extra_snooze => snoozes_used(restart.cleared) > policy.max_snoozes
+    :missed_deadline =>
+      restart_deadline(restart.cleared) is some(deadline) and restart.situation.now > deadline
+  }
+}
+
+// A scheduler may stop with an installed update that it will never restart for.
+fn ending_does(policy: Policy, run: Run, harm: Harm) -> Bool {
+  match harm {
+    :lost_work | :short_warning | :in_freeze | :broken_snooze => false
+    :extra_snooze => snoozes_used(run.left_pending) > policy.max_snoozes
+    :missed_deadline => run.left_pending.any(update => update.is_installed)
+  }
+}
+
+// How long the warning had been on the screen, with no sleep, when the desktop restarted.
+pub fn minutes_warned(restart: Restart) -> Int {
+  since = restart.situation.warned_since else return 0
+  restart.situation.now - max(since, restart.situation.awake_since)
+}
+
+fn is_short_warning(policy: Policy, restart: Restart) -> Bool {
+  restart.is_forced and minutes_warned(restart) < policy.warning
+}
+
+fn is_in_freeze(restart: Restart) -> Bool {
+  restart.is_forced and restart.situation.now < restart.situation.frozen_until
+}
+
+// The restart came during a snooze, and no deadline called for it.
+fn breaks_snooze(policy: Policy, restart: Restart) -> Bool {
+  restart.is_forced
+    and last_snooze(restart.cleared) is some(snoozed_at)
+    and restart_deadline(restart.cleared) is some(deadline)
+    and restart.situation.now < min(snoozed_at + policy.snooze, deadline)
+}
