@@ -35,6 +35,18 @@ pub fn show(minutes: Int) -> Text {
   if text.is_empty() { "0m" } else { text }
 }
 
+// A length of time as an option's value.
+pub data Span { minutes: Minutes }
+
+pub Span is Shown {
+  fn text(self) -> Text { show(@minutes) }
+}
+
+pub Span is FromText {
+  misfit = "must be {format_hint}"
+  fn read(text: Str) -> Span? { Span { minutes: try read(text) } }
+}
+
 test read {
   "90m"                   => 90
   "1d2h3m"                => 1563

@@ -1,0 +1,17 @@
+// One history, played under both schedulers.
+
+import ./desktop { Run }
+import ./history { Event }
+import ./policy { Policy }
+
+pub data Comparison { policy: Policy, older: Run, replacement: Run }
+
+pub fn compare(policy: Policy, events: [Event]) -> Comparison {
+  Comparison {
+    policy,
+    older: desktop.play(policy, :older, events),
+    replacement: desktop.play(policy, :replacement, events),
+  }
+}
+
+pub fn Comparison.differs(self) -> Bool { @older.restart_times() != @replacement.restart_times() }
