@@ -1,3 +1,4 @@
+// restarts [POLICY] explore [--events N] [--updates N] [--all]
 // restarts [POLICY] replay [FILE]
 //
 // Shadows the older Go restart scheduler with its replacement. Like diff, it exits with 0 if their
@@ -7,11 +8,13 @@ import io
 import system
 import ./comparison { compare }
 import ./desktop { StuckScheduler }
+import ./explore { Lengths, Positive, Scope, each_history }
 import ./history
 import ./policy { Count, Policy }
 import ./register { BrokenRegister }
 import ./report
 import ./span { Span }
+import ./survey { Survey }
 
 const usual = Policy {}
 
@@ -24,7 +27,16 @@ data Options {
 }
 
 type Command =
+  | explore(Search)          // try every short history, and print those whose restart times differ
   | replay(file: cli.File?)  // show what both do in one history, from FILE or standard input
+
+data Search {
+  events: Positive = 4,   // the most events in a history
+  updates: Positive = 2,  // the most updates in a history
+  all: Bool,              // print every difference, and not just the shortest of each kind
+}
+
+Search is cli.Cli { events as "--events N", updates as "--updates N" }
 
 Options is cli.Cli {
   warning as "--warning TIME",
@@ -56,6 +68,30 @@ fn replay(rules: Policy, file: cli.File?) -> Bool {
   compared.differs()
 }
 
+// Returns whether the restart times differ in any history.
+fn search(rules: Policy, options: Search) -> Bool {
+  lengths = Lengths.of(rules)
+    else fail BadInput { message: "the snoozes and the warning come to more than 36500d" }
+
+  var survey = Survey()
+  each_history(
+    lengths,
+    Scope { max_events: options.events, max_updates: options.updates },
+    events => {
+      compared = compare(rules, events)
+      if options.all and compared.differs() { io.write_stdout("{report.difference(compared)}\n") }
+      survey.add(compared)
+    },
+  )
+
+  if not options.all {
+    for finding in survey.worst_first() { io.write_stdout("{report.finding(finding)}\n") }
+  }
+
+  io.write_stdout(report.totals(survey, options.events))
+  survey.differing() > 0
+}
+
 fn run(options: Options) -> Bool {
   rules = Policy {
     warning: options.warning.minutes,
@@ -64,6 +100,7 @@ fn run(options: Options) -> Bool {
   }
 
   match options.command {
+    :explore(wanted) => search(rules, wanted)
     :replay(file) => replay(rules, file)
   }
 }

@@ -12,6 +12,7 @@ const superseded = """
 
 const superseded_report: [u8] = embed "golden/superseded.txt"
 const dropped_report: [u8] = embed "golden/dropped.txt"
+const two_events_report: [u8] = embed "golden/two_events.txt"
 
 fn with_tool(scene: fn()) {
   scenarios.run(main, autostart: false, files: [("superseded", superseded)], scene)
@@ -45,6 +46,33 @@ test "the policy's options reach both schedulers" with scenarios {
   })
 }
 
+test "explore prints the shortest history of each kind" with scenarios {
+  with_tool(() => {
+    expect run_command("explore --events 2") == differing(two_events_report)
+    expect run_command("explore --events 1") == CommandResult {
+      stdout: "Explored 4 histories of up to 1 event. The restart times differ in 0.\n",
+    }
+  })
+}
+
+test "--all prints every difference, and each one replays the same way" with scenarios {
+  with_tool(() => {
+    blocks = run_command("--snooze 1h explore --events 2 --all").stdout
+      .split_text("\n\n")
+      .map(block => "{block}")
+    printed = blocks[..blocks.size - 1]
+    expect blocks[printed.size].ends_with("The restart times differ in {printed.size}.\n")
+
+    // Either install, and then either sleep, the freeze, or either superseding download.
+    expect printed.size == 2 * (2 + 1 + 2)
+    for block in printed {
+      (events, some(verdicts)) = block.cut('\n') else panic("a block has three lines")
+      replayed = run_command("--snooze 1h replay", input: events)
+      expect replayed.exit_code == 1 and replayed.stdout.ends_with("{verdicts}\n")
+    }
+  })
+}
+
 test "bad input exits with 2" with scenarios {
   with_tool(() => {
     expect run_command("replay missing") == refusal(`"missing": no such file or folder`)
@@ -52,6 +80,9 @@ test "bad input exits with 2" with scenarios {
       == refusal(`line 2: "install A": no earlier update has that name`)
     expect run_command("--warning 0m replay superseded").exit_code == 2
     expect run_command("--max-snoozes -1 replay superseded").exit_code == 2
+    expect run_command("--snooze 36500d explore")
+      == refusal("the snoozes and the warning come to more than 36500d")
+    expect run_command("explore --events 0").exit_code == 2
     expect run_command("").exit_code == 2
   })
 }

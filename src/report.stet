@@ -4,8 +4,26 @@ import unicode
 import ./comparison { Comparison }
 import ./desktop { Response, Restart, Run, TimedResponse }
 import ./harms { harms_in, minutes_warned }
+import ./history
 import ./policy { Policy }
 import ./span
+import ./survey { Finding, Survey }
+
+// The history, in the form that replay reads, and then the verdicts.
+pub fn difference(compared: Comparison) -> Text {
+  "{history.show(compared.older.events.map(timed => timed.event))}\n{verdicts(compared)}"
+}
+
+pub fn finding(found: Finding) -> Text {
+  "{difference(found.example)}  {count(found.count)} of this kind\n"
+}
+
+pub fn totals(found: Survey, max_events: Int) -> Text {
+  "Explored {count(found.explored)} of up to {max_events.with_noun("event", "events")}. "
+    + "The restart times differ in {found.differing().with_commas()}.\n"
+}
+
+fn count(histories: Int) -> Text { histories.with_noun("history", "histories") }
 
 // A line for each scheduler, with its restart times and the harm that it did.
 pub fn verdicts(compared: Comparison) -> Text {

@@ -27,6 +27,17 @@ echo 'install A due 4h; snooze' > ordinary
 expect_exit 0 "$PROGRAM" replay < ordinary
 expect_text out 'The restart times agree.'
 
+expect_exit 1 "$PROGRAM" explore
+expect_text out 'LOSES WORK UNEXPECTEDLY, cuts the warning short'
+expect_text out 'LOSES WORK UNEXPECTEDLY, restarts in a freeze'
+expect_text out 'LOSES WORK UNEXPECTEDLY, breaks a snooze'
+expect_text out 'Explored 8,084 histories of up to 4 events. The restart times differ in 3,108.'
+
+# In no history that differs does the replacement do any harm but miss a deadline.
+expect_exit 1 "$PROGRAM" --max-snoozes 1 explore --all
+expect_text out 'grants too many snoozes'
+if grep '^  replacement' out | grep -E 'LOSES|warning|freeze|snooze|never'; then exit 1; fi
+
 # The longest lengths that are accepted don't overflow on their way through Go.
 echo 'sleep 36500d; sleep 36500d; sleep 36500d; install A due 36500d; snooze' > longest
 expect_exit 0 "$PROGRAM" --snooze 36500d --warning 1m replay longest
