@@ -2,6 +2,7 @@
 // steps a minute at a time, counts down with timers, and calls none of the program's code.
 
 import ./desktop
+import ./explore { Lengths, Scope, each_history }
 import ./history { Arrival, Event }
 import ./policy { Policy }
 import ./samples { SmallPolicy, Step, events_for }
@@ -93,13 +94,12 @@ fn Model.apply(edit self, event: Event) {
   if not @is_warning() { @warned_for = 0 }
 }
 
-test "the replacement restarts when the model does" (small: SmallPolicy, steps: List<Step>) {
-  events = events_for(steps)
-  var model = Model { policy: small.policy() }
+fn expect_as_modeled(rules: Policy, events: [Event]) {
+  var model = Model { policy: rules }
   for event in events { model.apply(event) }
   while model.needs_restart() { model.pass_minute(is_awake: true) }
 
-  run = desktop.play(small.policy(), :replacement, events)
+  run = desktop.play(rules, :replacement, events)
   outcomes = run.restarts.map(restart => Outcome {
     at: restart.situation.now,
     is_forced: restart.is_forced,
@@ -110,6 +110,22 @@ test "the replacement restarts when the model does" (small: SmallPolicy, steps: 
   expect outcomes == model.restarts
   expect run.left_pending.map(update => (update.name, update.due()))
     == model.pending.map(update => (update.name, update.deadline))
+}
+
+test "the replacement restarts when the model does" (small: SmallPolicy, steps: List<Step>) {
+  expect_as_modeled(small.policy(), events_for(steps))
+}
+
+// Generated histories seldom use up the snoozes and then supersede. These do.
+test "and in every history of up to four events" {
+  set_time_limit(120s)
+  rules = Policy { warning: 3, snooze: 6, max_snoozes: 1 }
+  lengths = Lengths.of(rules) else panic("the policy is short")
+  each_history(
+    lengths,
+    Scope { max_events: 4, max_updates: 2 },
+    events => expect_as_modeled(rules, events),
+  )
 }
 
 // So every difference that's reported comes from one of the things that the replacement is for.
