@@ -36,11 +36,44 @@ pub fn Run.restart_times(self) -> List<Int> { @restarts.map(restart => restart.s
 // The scheduler's answer would keep the clock from moving on.
 pub data StuckScheduler {}
 
+// The warning was up for a full period, none of which was asleep, and no freeze was in force.
+spec fn is_fair(restart: Situation, warning: Int, events: [TimedEvent]) -> Bool {
+  restart.warned_since is some(since) and since + warning <= restart.now and every timed in events {
+    timed.at >= restart.now or is_over_by(timed, restart.now - warning, restart.now)
+  }
+}
+
+// If the event is a sleep it has ended by `awake`, and if it's a freeze it has ended by `thawed`.
+spec fn is_over_by(timed: TimedEvent, awake: Int, thawed: Int) -> Bool {
+  match timed.event {
+    :sleep(minutes) => timed.at + minutes <= awake
+    :freeze(minutes) => timed.at + minutes <= thawed
+    else => true
+  }
+}
+
 // After the last event, the desktop stays awake until the scheduler has nothing left to do.
 pub fn play(policy: Policy, scheduler: Scheduler, events: [Event]) -> Run {
+  // **Every restart that the replacement forces is fair,** judged against the history itself.
+  claim if succeeds { result.events.map(timed => timed.event) == events }
+  claim if succeeds and scheduler is :replacement {
+    every restart in result.restarts {
+      if restart.is_forced { is_fair(restart.situation, policy.warning, result.events) }
+    }
+  }
+
   var desktop = Desktop(policy, scheduler)
-  for event in events { desktop.apply(event) }
-  while desktop.action is :wait(until) | :warn(until) { desktop.work_until(until) }
+  for event in events {
+    invariant desktop.policy == policy and (desktop.older is none) == (scheduler is :replacement)
+
+    desktop.apply(event)
+  }
+
+  while desktop.action is :wait(until) | :warn(until) {
+    invariant desktop.policy == policy and (desktop.older is none) == (scheduler is :replacement)
+
+    desktop.work_until(until)
+  }
 
   Run {
     events: desktop.events,
@@ -65,6 +98,17 @@ type Desktop {
   responses: List<TimedResponse> = [],
   restarts: List<Restart> = [],
 }
+  claim every method {
+    @policy == old @policy and (@older is none) == old (@older is none)
+  }
+  claim @situation.awake_since <= @situation.now
+  claim every timed in @events {
+    is_over_by(timed, @situation.awake_since, @situation.frozen_until)
+  }
+  claim every restart in @restarts { restart.situation.now <= @situation.now }
+  claim every restart in @restarts {
+    if restart.is_forced and @older is none { is_fair(restart.situation, @policy.warning, @events) }
+  }
 
 fn Desktop.new(policy: Policy, scheduler: Scheduler) -> Desktop {
   updates = Register()
@@ -79,7 +123,7 @@ fn Desktop.new(policy: Policy, scheduler: Scheduler) -> Desktop {
 
 fn Desktop.apply(edit self, event: Event) {
   now = @situation.now
-  @events.push(TimedEvent { at: now, event })
+  @begin(event)
   match event {
     :download(arrival) => @register.download(arrival.name, now + arrival.due_in, arrival.replaces)
     :install(name) => @register.install(name, now)
@@ -89,12 +133,7 @@ fn Desktop.apply(edit self, event: Event) {
     }
     :snooze => @snooze()
     :restart => @restart(is_forced: false)
-    :sleep(minutes) => {
-      @situation.now += minutes
-      @situation.awake_since = @situation.now
-      @minutes_asleep += minutes
-    }
-    :freeze(minutes) => @situation.frozen_until = max(@situation.frozen_until, now + minutes)
+    :sleep(_) | :freeze(_) => {}
 
     // These two tell the scheduler nothing new.
     :work(minutes) => return @work_until(now + minutes)
@@ -104,14 +143,36 @@ fn Desktop.apply(edit self, event: Event) {
   @consult()
 }
 
+// Records the event. A sleep or a freeze takes effect in the same step, so that the record and the
+// situation always agree.
+fn Desktop.begin(edit self, event: Event) {
+  now = @situation.now
+  @events.push(TimedEvent { at: now, event })
+  if event is :freeze(minutes) {
+    @situation.frozen_until = max(@situation.frozen_until, now + minutes)
+  }
+
+  if event is :sleep(minutes) {
+    @situation.now += minutes
+    @situation.awake_since = @situation.now
+    @minutes_asleep += minutes
+  }
+}
+
 // Whatever falls due at `end` itself happens before the next event.
 fn Desktop.work_until(edit self, end: Int) {
   while @action is :wait(until) | :warn(until) and until <= end {
-    @situation.now = until
+    @advance_to(until)
     @consult()
   }
 
-  @situation.now = end
+  @advance_to(end)
+}
+
+fn Desktop.advance_to(edit self, time: Int) {
+  require time >= @situation.now
+
+  @situation.now = time
 }
 
 // Asks the scheduler what to do, and does it.
@@ -160,6 +221,8 @@ fn Desktop.start_build(edit self, minutes: Minutes) {
 }
 
 fn Desktop.restart(edit self, is_forced: Bool) {
+  proved require if is_forced and @older is none { is_fair(@situation, @policy.warning, @events) }
+
   awake = @minutes_awake()
   lost_work = @builds.filter(build => awake < build.ends).sum(build => awake - build.started)
   cleared = @register.record_restart()
