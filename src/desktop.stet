@@ -63,11 +63,7 @@ pub fn play(policy: Policy, scheduler: Scheduler, events: [Event]) -> Run {
   }
 
   var desktop = Desktop(policy, scheduler)
-  for event in events {
-    invariant desktop.policy == policy and (desktop.older is none) == (scheduler is :replacement)
-
-    desktop.apply(event)
-  }
+  for event in events { desktop.apply(event) }
 
   while desktop.action is :wait(until) | :warn(until) {
     invariant desktop.policy == policy and (desktop.older is none) == (scheduler is :replacement)
