@@ -26,3 +26,21 @@ finding where is the command's job.
 5. A snooze that I was granted is honored unless a deadline comes first, and no snooze runs past one.
 6. A history is reported only if the two schedulers restart at different times in it, and no such
    history that was explored goes uncounted.
+
+## Other rules that a user would notice
+- Whatever falls due in a minute happens before that minute's events, so a snooze in the minute that
+  the warning ends is too late. A build that ends in the minute of a restart has finished.
+- After the last event, the desktop stays awake until the scheduler has nothing left to do.
+- The snooze allowance belongs to the coming restart, and overlapping updates share it. Only a
+  restart renews it.
+- An update that's only downloaded never causes a restart, even past its deadline.
+- A superseded update that was installed stays in the register until a restart. One that wasn't is
+  withdrawn and can't be installed. An update can be superseded once, and a name used once.
+- The replacement warns during the last minutes of a freeze, so that it can restart as that ends.
+- The developer may restart during a freeze. That restart is listed with the forced ones.
+- Work is lost *unexpectedly* if a forced restart kills a build that has run for a minute or more,
+  and it cuts the warning short, falls in a freeze, or breaks a snooze with no deadline to meet.
+- Two differences are of one kind if each scheduler does the same harms in both.
+- An explored history begins with an update's arrival, has at most one build, doesn't end in `work`,
+  and never snoozes, freezes or restarts twice in a row. Its lengths come from the policy.
+- A length of time is from 1m to 36500d, which keeps the policy within Go's `time.Duration`.
