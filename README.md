@@ -62,7 +62,7 @@ warning off, but never so far that it couldn't end by the deadline.
 
 ## What's proved, checked and tested
 **Proved** of the replacement, for every run that finishes:
-- In any history, a forced restart comes a full warning period after the warning appeared. No sleep
+- In any history, the warning is up for the full warning period before a forced restart. No sleep
   overlaps that period, and no freeze is in force at the restart. Recording when each event began
   and when the warning appeared is only tested.
 - Given the register's entries, it never ignores an installed update, and grants no snooze beyond
@@ -74,7 +74,7 @@ It's also proved that `explore` counts a history as differing exactly when its r
 that each example which it keeps does differ.
 
 **Checked on every call** to the Go register, since nothing is proved about Go:
-- A superseding update leaves the snooze count alone, and is due no later than the original.
+- A superseding update leaves the snooze count alone, and is due no later than a pending original.
 - A restart clears exactly the updates that the register lists as installed, and changes no other.
 
 **Only tested:** the Go module, that the replacement grants the snoozes that it should, which
