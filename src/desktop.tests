@@ -40,6 +40,11 @@ test "superseding" {
   expect times("install A due 1h; download B due 1d replaces A") == ([], [15])
 }
 
+test "the last snooze that's allowed outlives its update too" {
+  expect times("install A due 1d; snooze; work 2h; snooze; install B due 1d replaces A")
+    == ([135], [255])
+}
+
 test "an update that's installed after its deadline still gets a warning" {
   expect times("download A due 1h; work 2h; install A") == ([120], [135])
 }

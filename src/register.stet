@@ -1,25 +1,35 @@
 // The Go module's update register, which both schedulers read. Nothing can be proved about Go, so
-// each of its answers is checked here against the rules before it's believed.
+// each of its answers is checked here before it's believed. A check allows just one answer, entry
+// by entry, and the claims say what follows from that for the rules.
 
 import ./legacy
-import ./updates { Update, restart_deadline, snoozes_used }
+import ./updates { Update, last_snooze, restart_deadline, snoozes_used }
 
 pub table BrokenRegister | message: Str {
   refused                | "the Go register refused an update"
-  bad_download           | "a download changed a snooze count or a deadline in the Go register"
-  bad_install            | "an install changed a snooze count or a deadline in the Go register"
+  bad_download           | "the Go register didn't record a download properly"
+  bad_install            | "the Go register didn't record an install properly"
   bad_snooze             | "the Go register didn't record a snooze properly"
   bad_restart            | "the Go register didn't clear exactly the installed updates"
 }
 
 pub type Register { pub readonly handle: legacy.Register, pub readonly pending: List<Update> }
+  claim every one in @pending, other in @pending {
+    if one.name == other.name { one == other }
+  }
+
+  // So withdrawing an update that was never installed can't lose a snooze.
+  claim every update in @pending {
+    update.is_installed or update.snoozes == 0 and update.snoozed_at is none
+  }
 
 pub fn Register.new() -> Register { Register { handle: legacy.Register.open(), pending: [] } }
 
 pub fn Register.download(edit self, name: Str, deadline: Int, replaces: Str?) {
-  // **Superseding gives nothing back.** The count and the deadline of the coming restart stay as
+  // **Superseding gives nothing back.** The snoozes and the deadline of the coming restart stay as
   // they were, and the new update is due no later than the one that it supersedes.
   claim snoozes_used(@pending) == snoozes_used(old @pending)
+  claim last_snooze(@pending) == last_snooze(old @pending)
   claim restart_deadline(@pending) == restart_deadline(old @pending)
   claim if succeeds {
     @pending.last() is some(added)
@@ -31,23 +41,39 @@ pub fn Register.download(edit self, name: Str, deadline: Int, replaces: Str?) {
   }
 
   after = @handle.download(name, deadline, replaces) catch _ { fail BrokenRegister.refused }
-  added = after.last() else fail BrokenRegister.bad_download
-  is_right = added.name == name
-    and added.due() <= deadline
-    and @pending.all(original => replaces != original.name or added.due() <= original.due())
-    and snoozes_used(after) == snoozes_used(@pending)
-    and restart_deadline(after) == restart_deadline(@pending)
-  if not is_right { fail BrokenRegister.bad_download }
+  if @has(name) or after != with_download(@pending, name, deadline, replaces) {
+    fail BrokenRegister.bad_download
+  }
 
   @pending = after
+}
+
+fn Register.has(self, name: Str) -> Bool { @pending.any(update => update.name == name) }
+
+// The new update inherits its original's deadlines, and withdraws it unless it's installed.
+fn with_download(before: [Update], name: Str, deadline: Int, replaces: Str?) -> List<Update> {
+  var added = Update { name, deadline }
+  if before.first_where(update => replaces == update.name) is some(original) {
+    added.earlier_deadlines = original.earlier_deadlines + [original.deadline]
+  }
+
+  var after = before.filter(update => update.is_installed or replaces != update.name)
+  after.push(added)
+  after
 }
 
 pub fn Register.install(edit self, name: Str, now: Int) {
   // Installing marks that update, and leaves every count and deadline alone.
   claim if succeeds { is_installed_version(old @pending, @pending, name) }
+  claim if succeeds {
+    @pending.any(update => update.name == name and update.is_installed)
+  }
 
   after = @handle.install(name, now) catch _ { fail BrokenRegister.refused }
-  if not is_installed_version(@pending, after, name) { fail BrokenRegister.bad_install }
+  was_waiting = @pending.any(update => update.name == name and not update.is_installed)
+  if not was_waiting or not is_installed_version(@pending, after, name) {
+    fail BrokenRegister.bad_install
+  }
 
   @pending = after
 }
@@ -61,16 +87,28 @@ fn is_installed_version(before: [Update], after: [Update], name: Str) -> Bool {
 
 pub fn Register.record_snooze(edit self, now: Int) {
   claim if succeeds { snoozes_used(@pending) == snoozes_used(old @pending) + 1 }
-  claim if succeeds { updates.last_snooze(@pending) == now }
+  claim if succeeds { last_snooze(@pending) == now }
   claim restart_deadline(@pending) == restart_deadline(old @pending)
 
   after = @handle.record_snooze(now)
-  is_right = snoozes_used(after) == snoozes_used(@pending) + 1
-    and updates.last_snooze(after) == now
-    and restart_deadline(after) == restart_deadline(@pending)
-  if not is_right { fail BrokenRegister.bad_snooze }
+  needs_restart = @pending.any(update => update.is_installed)
+  if not needs_restart or not is_snoozed_version(@pending, after, now) {
+    fail BrokenRegister.bad_snooze
+  }
 
   @pending = after
+}
+
+// Every installed update is charged, and no other.
+fn is_snoozed_version(before: [Update], after: [Update], now: Int) -> Bool {
+  after.size == before.size and every i in 0..before.size {
+    after[i]
+      == if before[i].is_installed {
+        Update { ..copy before[i], snoozes: before[i].snoozes + 1, snoozed_at: now }
+      } else {
+        before[i]
+      }
+  }
 }
 
 // Returns the updates that the restart cleared.

@@ -84,3 +84,120 @@ test "a restart that clears too much or too little is caught" {
   Legacy.record_restart.answer_next(each([], [snoozed_a, plain_b], [snoozed_a]))
   expect register.record_restart() fails :bad_restart
 }
+
+// An answer can have the right totals and still be wrong about one entry, which would show later.
+
+// A has two snoozes and B has one. C has inherited a deadline, and it and D aren't installed.
+fn with_four_updates() -> Register {
+  var register = with_snoozed_a()
+  register.download("B", 600, none)
+  register.install("B", 6)
+  register.record_snooze(7)
+  register.download("C", 900, "B")
+  register.download("D", 700, none)
+  register
+}
+
+type Change = download | supersede_installed | supersede_waiting | install | snooze | restart
+
+fn make(edit register: Register, change: Change) {
+  match change {
+    :download => register.download("E", 800, none)
+    :supersede_installed => register.download("E", 800, "A")
+    :supersede_waiting => register.download("E", 800, "C")
+    :install => register.install("C", 10)
+    :snooze => register.record_snooze(10)
+    :restart => _ = register.record_restart()
+  }
+}
+
+// Has Go give this answer to the change, and returns the fault that should be reported.
+fn answer_next(change: Change, answer: [Update]) -> BrokenRegister {
+  match change {
+    :download | :supersede_installed | :supersede_waiting => {
+      Legacy.download.answer_next(copy answer)
+      :bad_download
+    }
+    :install => {
+      Legacy.install.answer_next(copy answer)
+      :bad_install
+    }
+    :snooze => {
+      Legacy.record_snooze.answer_next(copy answer)
+      :bad_snooze
+    }
+    :restart => {
+      Legacy.record_restart.answer_next(copy answer)
+      :bad_restart
+    }
+  }
+}
+
+type Slip =
+  | dropped
+  | repeated
+  | moved
+  | renamed
+  | later_deadline
+  | earlier_deadline
+  | wrong_inheritance
+  | wrong_stage
+  | wrong_count
+  | wrong_snooze_time
+
+fn with_slip(right: [Update], at: Int, slip: Slip) -> List<Update> {
+  var wrong = copy right
+  entry = right[at]
+  match slip {
+    :dropped => _ = wrong.remove(at)
+    :repeated => wrong.insert(at, entry)
+    :moved => wrong.swap(at, (at + 1) % right.size)
+    :renamed => wrong[at].name = "Z"
+    :later_deadline => wrong[at].deadline += 1
+    :earlier_deadline => wrong[at].deadline -= 1
+    :wrong_inheritance => wrong[at].earlier_deadlines = if entry.earlier_deadlines.is_empty() {
+      [500]
+    } else {
+      []
+    }
+    :wrong_stage => wrong[at].is_installed = not entry.is_installed
+    :wrong_count => wrong[at].snoozes = if entry.snoozes == 0 { 1 } else { 0 }
+    :wrong_snooze_time => wrong[at].snoozed_at = if entry.snoozed_at is none { 1 } else { none }
+  }
+
+  wrong
+}
+
+test "any one slip in any entry is caught, whatever the change" {
+  change = each(Change.all)
+  slip = each(Slip.all)
+  var sound = with_four_updates()
+  make(edit sound, change)
+
+  for at in 0..sound.pending.size {
+    var register = with_four_updates()
+    fault = answer_next(change, with_slip(sound.pending, at, slip))
+    expect fault_in(edit register, change) == fault
+    expect register.pending == with_four_updates().pending
+  }
+}
+
+fn fault_in(edit register: Register, change: Change) -> BrokenRegister? {
+  make(edit register, change) catch fault { return fault }
+  none
+}
+
+test "a change that Go should have refused is caught" {
+  var register = with_snoozed_a()
+  Legacy.download.answer_next([snoozed_a, Update { name: "A", deadline: 600 }])
+  expect register.download("A", 600, none) fails :bad_download
+
+  Legacy.install.answer_next([snoozed_a])
+  expect register.install(each("A", "B"), 10) fails :bad_install
+}
+
+test "a snooze with nothing to charge it to is caught" {
+  var register = Register()
+  register.download("B", 600, none)
+  expect register.record_snooze(10) fails :bad_snooze
+}
