@@ -1,5 +1,6 @@
 // These tests run the real main, and the real Go module, on a simulated machine.
-import server/scenarios { CommandResult, run_command }
+import server/scenarios { CommandResult, run_command, start_command }
+import ./legacy { Legacy }
 
 const superseded = """
   # The developer snoozes so that a build can finish.
@@ -55,6 +56,30 @@ test "explore prints the shortest history of each kind" with scenarios {
   })
 }
 
+test "--updates limits the updates in a history" with scenarios {
+  with_tool(() => {
+    // One of 4 arrivals, alone or followed by one of 6 events, or by an install if it's a download.
+    expect run_command("explore --events 2 --updates 1").stdout
+      .ends_with("Explored 30 histories of up to 2 events. The restart times differ in 6.\n")
+
+    two = run_command("explore --events 3 --all").stdout
+    three = run_command("explore --events 3 --updates 3 --all").stdout
+    expect two.contains("KB2") and not two.contains("KB3")
+    expect three.contains("KB3")
+  })
+}
+
+test "the policy's options reach explore" with scenarios {
+  with_tool(() => {
+    result = run_command("--warning 6m --snooze 20m --max-snoozes 3 explore --events 2")
+    expect result.stdout.starts_with(
+      "install KB1 due 1h6m; sleep 6m\n"
+        + "  older        restarts at 6m   cuts the warning short\n"
+        + "  replacement  restarts at 12m\n"
+    )
+  })
+}
+
 test "--all prints every difference, and each one replays the same way" with scenarios {
   with_tool(() => {
     blocks = run_command("--snooze 1h explore --events 2 --all").stdout
@@ -84,5 +109,51 @@ test "bad input exits with 2" with scenarios {
       == refusal("the snoozes and the warning come to more than 36500d")
     expect run_command("explore --events 0").exit_code == 2
     expect run_command("").exit_code == 2
+  })
+}
+
+fn trouble(message: Str) -> CommandResult {
+  CommandResult { exit_code: 3, stderr: "restarts: {message}\n" }
+}
+
+// `answer_next` stands in for a Go module that has gone wrong.
+test "a Go register that fails a check exits with 3, and gives no verdict" with scenarios {
+  command = each("replay superseded", "explore --events 2", "explore --events 2 --all")
+  with_tool(() => {
+    Legacy.download.answer_next([])
+    expect run_command(command) == trouble("the Go register didn't record a download properly")
+
+    Legacy.install.answer_next([])
+    expect run_command(command) == trouble("the Go register didn't record an install properly")
+  })
+}
+
+test "so does one that loses a snooze, or keeps an update through a restart" with scenarios {
+  with_tool(() => {
+    Legacy.record_snooze.answer_next([])
+    expect run_command("replay superseded")
+      == trouble("the Go register didn't record a snooze properly")
+
+    Legacy.record_restart.answer_next([])
+    expect run_command("replay", input: "download A due 1h; restart")
+      == trouble("the Go register didn't clear exactly the installed updates")
+  })
+}
+
+test "a Go scheduler that would stop the clock exits with 3" with scenarios {
+  with_tool(() => {
+    Legacy.decide.answer_next(:wait(0))
+    expect run_command(each("replay superseded", "explore --events 2"))
+      == trouble("a scheduler's answer would stop the clock")
+  })
+}
+
+test "output that's lost exits with 3" with scenarios {
+  with_tool(() => {
+    tool = start_command("replay")
+    tool.close_output()
+    tool.close_input()
+    expect tool.wait_for_exit(1s) == 3
+    expect tool.stderr().starts_with("restarts: the output is incomplete")
   })
 }

@@ -45,6 +45,13 @@ expect_text out 'older        restarts at 146000d'
 expect_exit 0 "$PROGRAM" --warning 36500d replay longest
 expect_text out 'older        restarts at 146000d'
 
+# A verdict that couldn't be written isn't reported as one.
+to_full_disk() { "$@" > /dev/full; }
+expect_exit 3 to_full_disk "$PROGRAM" replay ordinary
+expect_exit 3 to_full_disk "$PROGRAM" explore --events 1
+expect_exit 3 to_full_disk "$PROGRAM" explore --events 2 --all
+expect_text err 'the output is incomplete'
+
 printf '\377' > binary
 expect_exit 2 "$PROGRAM" replay binary
 expect_text err "isn't UTF-8"
