@@ -14,7 +14,57 @@ pub table Harm    | words: Str {
   missed_deadline | "misses a deadline"
 }
 
+// The next three say what NOTES.md means by a surprise. They're kept apart from the code below, so
+// that one slip can't change both.
+
+spec fn was_warned_in_full(policy: Policy, restart: Restart) -> Bool {
+  start = restart.situation.now - policy.warning
+  restart.situation.warned_since is some(since)
+    and since <= start
+    and restart.situation.awake_since <= start
+}
+
+spec fn was_frozen(restart: Restart) -> Bool {
+  restart.situation.frozen_until > restart.situation.now
+}
+
+// A snooze had time left to run, and every deadline was still to come.
+spec fn was_snoozed(policy: Policy, restart: Restart) -> Bool {
+  now = restart.situation.now
+  restart.cleared.any(update => update.snoozed_at is some(at) and now - at < policy.snooze)
+    and restart.cleared.any(update => update.is_installed)
+    and restart.cleared.all(update => not update.is_installed or now < update.due())
+}
+
 pub fn harms_in(policy: Policy, run: Run) -> List<Harm> {
+  // **Each harm is reported exactly when the run's record shows it.**
+  claim result.has(:lost_work) == any restart in run.restarts {
+    restart.is_forced
+      and restart.lost_work >= 1
+      and (not was_warned_in_full(policy, restart)
+        or was_frozen(restart)
+        or was_snoozed(policy, restart))
+  }
+
+  claim result.has(:short_warning)
+    == run.restarts.any(restart => restart.is_forced and not was_warned_in_full(policy, restart))
+  claim result.has(:in_freeze)
+    == run.restarts.any(restart => restart.is_forced and was_frozen(restart))
+  claim result.has(:broken_snooze)
+    == run.restarts.any(restart => restart.is_forced and was_snoozed(policy, restart))
+
+  claim result.has(:extra_snooze)
+    == (run.left_pending.any(update => update.snoozes > policy.max_snoozes)
+      or any restart in run.restarts, update in restart.cleared {
+        update.snoozes > policy.max_snoozes
+      })
+
+  claim result.has(:missed_deadline)
+    == (run.left_pending.any(update => update.is_installed)
+      or any restart in run.restarts, update in restart.cleared {
+        update.is_installed and restart.situation.now > update.due()
+      })
+
   Harm.all.filter(harm => {
     run.restarts.any(restart => restart_does(policy, restart, harm))
       or ending_does(policy, run, harm)

@@ -31,6 +31,38 @@ test "a surprise after the build has finished loses nothing" {
   expect both("build 5m; install A due 1d; work 5m; sleep 1h") == ([:short_warning], [])
 }
 
+fn older_harms(text: Str) -> List<Harm> { both(text).0 }
+
+// Each pair falls a minute to either side of a threshold.
+test "one minute of work is enough to lose" {
+  expect older_harms("install A due 1d; build 1h; work 1m; sleep 1h")
+    == [:lost_work, :short_warning]
+  expect older_harms("install A due 1d; work 1m; build 1h; sleep 1h") == [:short_warning]
+
+  expect older_harms("build 16m; install A due 1d; freeze 1h") == [:lost_work, :in_freeze]
+  expect older_harms("build 15m; install A due 1d; freeze 1h") == [:in_freeze]
+}
+
+test "a snooze is broken up to its last minute, unless a deadline has come" {
+  snoozed = "install A due 1d; snooze"
+  expect older_harms("{snoozed}; work 104m; install B due 1d replaces A") == [:broken_snooze]
+  expect older_harms("{snoozed}; work 105m; install B due 1d replaces A") == []
+
+  expect older_harms("install A due 46m; snooze; work 30m; install B due 1d replaces A")
+    == [:broken_snooze]
+  expect older_harms("install A due 46m; snooze; work 31m; install B due 1d replaces A") == []
+}
+
+test "a restart with no warning at all cuts it short" {
+  expect older_harms("download A due 1h; work 1h; install A") == [:short_warning]
+  expect older_harms("download A due 1h; work 61m; install A") == [:short_warning, :missed_deadline]
+}
+
+test "lost work and the surprise have to come from the same restart" {
+  expect older_harms("build 1d; install A due 1d; work 1h; install B due 1d; sleep 1h")
+    == [:short_warning]
+}
+
 test "the replacement misses a deadline sooner than surprise the developer" {
   expect both("install A due 14m") == ([:short_warning], [:missed_deadline])
   expect both("download A due 14m; install B due 1d replaces A")
