@@ -1,39 +1,94 @@
-// Compares the replacement, and the Go register under it, with a slow model of NOTES.md. The model
-// steps a minute at a time, counts down with timers, and calls none of the program's code.
+// Compares both schedulers, the Go register under them and the harms that they're charged with,
+// with a slow model of NOTES.md and README.md. The model steps a minute at a time, counts down with
+// timers, and calls none of the program's code.
 
-import ./desktop
+import ./desktop { Scheduler }
 import ./explore { Lengths, Scope, each_history }
+import ./harms { Harm, harms_in }
 import ./history { Arrival, Event }
 import ./policy { Policy }
-import ./samples { SmallPolicy, Step, events_for }
+import ./samples { Few, SmallPolicy, Step, events_for }
 
-data Pending { name: Text, deadline: Int, is_installed: Bool = false }
+data Pending {
+  name: Text,
+  deadline: Int,
+  own_deadline: Int,  // leaving out any that it inherited
+  is_installed: Bool = false,
+  is_superseded: Bool = false,
+  snoozes: Int = 0,
+}
+
 data Outcome { at: Int, is_forced: Bool, cleared: List<Text>, lost_work: Int }
 data RunningBuild { done: Int, needed: Int }
 
 data Model {
   policy: Policy,
+  scheduler: Scheduler,
   now: Int = 0,
   pending: List<Pending> = [],
   snoozes: Int = 0,
   snooze_left: Int = 0,
   freeze_left: Int = 0,
   warned_for: Int = 0,
+  countdown: Int? = none,  // how long the older scheduler has been warning, asleep or not
   builds: List<RunningBuild> = [],
   restarts: List<Outcome> = [],
+  harms: Set<Harm> = Set(),
 }
 
-fn Model.needs_restart(self) -> Bool { @pending.any(update => update.is_installed) }
+// The updates that the scheduler takes notice of.
+fn Model.heeds(self, update: Pending) -> Bool {
+  update.is_installed and (@scheduler is :replacement or not update.is_superseded)
+}
 
-fn Model.is_last_chance(self) -> Bool {
-  @pending.any(update => update.is_installed and update.deadline - @now <= @policy.warning)
+fn Model.needs_restart(self) -> Bool { @pending.any(update => @heeds(update)) }
+
+fn Model.is_due_within(self, minutes: Int) -> Bool {
+  @pending.any(update => {
+    deadline = if @scheduler is :older { update.own_deadline } else { update.deadline }
+    @heeds(update) and deadline - @now <= minutes
+  })
+}
+
+fn Model.is_last_chance(self) -> Bool { @is_due_within(@policy.warning) }
+
+fn Model.snoozes_remembered(self) -> Int {
+  if @scheduler is :replacement { return @snoozes }
+  @pending.filter(update => @heeds(update)).map(update => update.snoozes).max() else 0
 }
 
 fn Model.is_warning(self) -> Bool {
+  if @scheduler is :older { return @countdown is not none }
   @needs_restart() and @freeze_left <= @policy.warning and (@snooze_left == 0 or @is_last_chance())
 }
 
+// The older scheduler looks at the clock whenever the desktop is awake.
+fn Model.run_older(edit self) {
+  is_snoozed = @snoozes_remembered() > 0 and @snooze_left > 0 and not @is_last_chance()
+  @countdown = if @needs_restart() and not is_snoozed { some(@countdown else 0) } else { none }
+  if @countdown is some(minutes) and (minutes >= @policy.warning or @is_due_within(0)) {
+    @restart(is_forced: true)
+  }
+}
+
+fn Model.judge_restart(edit self, is_forced: Bool) {
+  nearest = @pending.filter(update => update.is_installed).map(update => update.deadline).min()
+  if nearest is some(deadline) and deadline < @now { @harms.add(:missed_deadline) }
+  if not is_forced { return }
+
+  var surprises = List<Harm>()
+  if @warned_for < @policy.warning { surprises.push(:short_warning) }
+  if @freeze_left > 0 { surprises.push(:in_freeze) }
+  if @snooze_left > 0 and nearest is some(deadline) and deadline > @now {
+    surprises.push(:broken_snooze)
+  }
+
+  @harms.extend(surprises)
+  if surprises.size > 0 and @builds.any(build => build.done > 0) { @harms.add(:lost_work) }
+}
+
 fn Model.restart(edit self, is_forced: Bool) {
+  @judge_restart(is_forced)
   cleared = @pending.filter(update => update.is_installed).map(update => update.name)
   @restarts.push(Outcome { at: @now, is_forced, cleared, lost_work: @builds.sum(b => b.done) })
   @pending.retain(update => not update.is_installed)
@@ -41,6 +96,7 @@ fn Model.restart(edit self, is_forced: Bool) {
   @snoozes = 0
   @snooze_left = 0
   @warned_for = 0
+  @countdown = none
 }
 
 fn Model.pass_minute(edit self, is_awake: Bool) {
@@ -48,28 +104,51 @@ fn Model.pass_minute(edit self, is_awake: Bool) {
   @now += 1
   if @snooze_left > 0 { @snooze_left -= 1 }
   if @freeze_left > 0 { @freeze_left -= 1 }
+  @countdown = @countdown.map(minutes => minutes + 1)
   if is_awake {
     for edit build in @builds { build.done += 1 }
     @builds.retain(build => build.done < build.needed)
   }
 
-  if @warned_for >= @policy.warning and @freeze_left == 0 { @restart(is_forced: true) }
+  match @scheduler {
+    :older => if is_awake { @run_older() }
+    :replacement => if @warned_for >= @policy.warning and @freeze_left == 0 {
+      @restart(is_forced: true)
+    }
+  }
 }
 
 fn Model.download(edit self, arrival: Arrival) {
   var deadline = @now + arrival.due_in
-  for update in @pending {
-    if arrival.replaces == update.name { deadline = min(deadline, update.deadline) }
+  for edit update in @pending {
+    if arrival.replaces == update.name {
+      deadline = min(deadline, update.deadline)
+      update.is_superseded = true
+    }
   }
 
-  @pending.retain(update => update.is_installed or arrival.replaces != update.name)
-  @pending.push(Pending { name: arrival.name, deadline })
+  @pending.retain(update => update.is_installed or not update.is_superseded)
+  @pending.push(Pending { name: arrival.name, deadline, own_deadline: @now + arrival.due_in })
 }
 
 fn Model.install(edit self, name: Str) {
   for edit update in @pending {
     if update.name == name { update.is_installed = true }
   }
+}
+
+fn Model.snooze(edit self) {
+  if not @is_warning() or @snoozes_remembered() >= @policy.max_snoozes or @is_last_chance() {
+    return
+  }
+
+  @snoozes += 1
+  @snooze_left = @policy.snooze
+  for edit update in @pending {
+    if update.is_installed { update.snoozes += 1 }
+  }
+
+  if @snoozes > @policy.max_snoozes { @harms.add(:extra_snooze) }
 }
 
 fn Model.apply(edit self, event: Event) {
@@ -80,10 +159,7 @@ fn Model.apply(edit self, event: Event) {
       @download(arrival)
       @install(arrival.name)
     }
-    :snooze => if @is_warning() and @snoozes < @policy.max_snoozes and not @is_last_chance() {
-      @snoozes += 1
-      @snooze_left = @policy.snooze
-    }
+    :snooze => @snooze()
     :restart => @restart(is_forced: false)
     :work(minutes) => for _ in 0..minutes { @pass_minute(is_awake: true) }
     :sleep(minutes) => for _ in 0..minutes { @pass_minute(is_awake: false) }
@@ -91,15 +167,21 @@ fn Model.apply(edit self, event: Event) {
     :build(minutes) => @builds.push(RunningBuild { done: 0, needed: minutes })
   }
 
+  if @scheduler is :older { @run_older() }
   if not @is_warning() { @warned_for = 0 }
 }
 
 fn expect_as_modeled(rules: Policy, events: [Event]) {
-  var model = Model { policy: rules }
+  for scheduler in Scheduler.all { expect_one_as_modeled(rules, scheduler, events) }
+}
+
+fn expect_one_as_modeled(rules: Policy, scheduler: Scheduler, events: [Event]) {
+  var model = Model { policy: rules, scheduler }
   for event in events { model.apply(event) }
   while model.needs_restart() { model.pass_minute(is_awake: true) }
+  if model.pending.any(update => update.is_installed) { model.harms.add(:missed_deadline) }
 
-  run = desktop.play(rules, :replacement, events)
+  run = desktop.play(rules, scheduler, events)
   outcomes = run.restarts.map(restart => Outcome {
     at: restart.situation.now,
     is_forced: restart.is_forced,
@@ -110,9 +192,13 @@ fn expect_as_modeled(rules: Policy, events: [Event]) {
   expect outcomes == model.restarts
   expect run.left_pending.map(update => (update.name, update.due()))
     == model.pending.map(update => (update.name, update.deadline))
+  expect harms_in(rules, run) == Harm.all.filter(harm => model.harms.has(harm))
 }
 
-test "the replacement restarts when the model does" (small: SmallPolicy, steps: List<Step>) {
+test "each scheduler restarts when the model does, with the same harms" (
+  small: SmallPolicy,
+  steps: List<Step>,
+) {
   expect_as_modeled(small.policy(), events_for(steps))
 }
 
@@ -126,6 +212,49 @@ test "and in every history of up to four events" {
     Scope { max_events: 4, max_updates: 2 },
     events => expect_as_modeled(rules, events),
   )
+}
+
+// An update's snoozes only run out in a longer history, so these begin by taking some.
+fn snoozing(times: Few, policy: SmallPolicy) -> List<Step> {
+  var steps: List<Step> = [:arrive(12, true), :build(12)]
+  for taken in 0..times {
+    if taken > 0 { steps.push(:work(policy.snooze)) }
+    steps.push(:snooze)
+  }
+
+  steps
+}
+
+test "and after any number of snoozes" (small: SmallPolicy, times: Few, steps: List<Step>) {
+  expect_as_modeled(small.policy(), events_for(snoozing(times, small) + steps))
+}
+
+test "and in any three steps that follow the last snooze" {
+  set_time_limit(120s)
+  small = SmallPolicy { warning: 2, snooze: 5, max_snoozes: 2 }
+  choices: List<Step> = [
+    :arrive(2, true),
+    :arrive(12, false),
+    :supersede(0, 12, true),
+    :supersede(0, 12, false),
+    :supersede(1, 2, true),
+    :install(0),
+    :snooze,
+    :restart,
+    :work(1),
+    :work(2),
+    :work(5),
+    :sleep(5),
+    :freeze(6),
+  ]
+
+  for first in choices {
+    for second in choices {
+      for third in choices {
+        expect_as_modeled(small.policy(), events_for(snoozing(2, small) + [first, second, third]))
+      }
+    }
+  }
 }
 
 // So every difference that's reported comes from one of the things that the replacement is for.
