@@ -1,6 +1,9 @@
 // Plays a history on a simulated desktop, under one scheduler or the other. The clock jumps from
 // one decision to the next, so a long wait costs no more than a short one.
 
+part proofs/desktop
+
+import ./audit { Books, audit }
 import ./decision { Situation }
 import ./history { Event }
 import ./legacy
@@ -62,11 +65,29 @@ pub fn play(policy: Policy, scheduler: Scheduler, events: [Event]) -> Run {
     }
   }
 
+  // **The timeline is a true record under either scheduler,** and the replacement's keeps the
+  // rules.
+  claim if succeeds {
+    books = audit(policy, result.events, result.responses)
+    books.is_true
+      and (books.is_fair or scheduler is :older)
+      and books.request is none
+      and books.restarts == result.restarts
+  }
+
   var desktop = Desktop(policy, scheduler)
-  for event in events { desktop.apply(event) }
+  for at, event in events {
+    invariant desktop.policy == policy and (desktop.older is none) == (scheduler is :replacement)
+    invariant desktop.events.map(timed => timed.event) == events[..at]
+    invariant desktop.is_settled() and desktop.books().next_event_at == desktop.situation.now
+
+    desktop.apply(event)
+  }
 
   while desktop.action is :wait(until) | :warn(until) {
     invariant desktop.policy == policy and (desktop.older is none) == (scheduler is :replacement)
+    invariant desktop.events.map(timed => timed.event) == events
+    invariant desktop.is_settled()
 
     desktop.work_until(until)
   }
@@ -118,6 +139,12 @@ fn Desktop.new(policy: Policy, scheduler: Scheduler) -> Desktop {
 }
 
 fn Desktop.apply(edit self, event: Event) {
+  proved require @is_settled() and @books().next_event_at == @situation.now
+  claim if succeeds { @is_settled() and @books().next_event_at == @situation.now }
+  claim if succeeds {
+    @events == old @events + [TimedEvent { at: old @situation.now, event }]
+  }
+
   now = @situation.now
   @begin(event)
   match event {
@@ -157,7 +184,14 @@ fn Desktop.begin(edit self, event: Event) {
 
 // Whatever falls due at `end` itself happens before the next event.
 fn Desktop.work_until(edit self, end: Int) {
+  proved require @is_settled()
+  claim if succeeds { @is_settled() and @situation.now == end }
+  claim @events == old @events and @books().next_event_at == (old self).books().next_event_at
+
   while @action is :wait(until) | :warn(until) and until <= end {
+    invariant @is_settled()
+    invariant @events == old @events and @books().next_event_at == (old self).books().next_event_at
+
     @advance_to(until)
     @consult()
   }
@@ -173,6 +207,10 @@ fn Desktop.advance_to(edit self, time: Int) {
 
 // Asks the scheduler what to do, and does it.
 fn Desktop.consult(edit self) {
+  proved require @is_ready()
+  claim if succeeds { @is_settled() and @situation.now == old @situation.now }
+  claim @events == old @events and @books().next_event_at == (old self).books().next_event_at
+
   var action = @decide()
   if action is :restart {
     @restart(is_forced: true)
@@ -234,5 +272,11 @@ fn Desktop.restart(edit self, is_forced: Bool) {
 fn Desktop.minutes_awake(self) -> Int { @situation.now - @minutes_asleep }
 
 fn Desktop.respond(edit self, take response: Response) {
+  claim @books() == (old self).books().after_response(@policy, TimedResponse {
+    at: @situation.now,
+    events_begun: @events.size,
+    response: old response,
+  })
+
   @responses.push(TimedResponse { at: @situation.now, events_begun: @events.size, response })
 }

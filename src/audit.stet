@@ -1,0 +1,112 @@
+// The rules, stated of a whole history. An auditor reads the timeline that replay prints, a line at
+// a time, and keeps books of their own. They never see the register, the decision or the desktop's
+// state. `desktop.play` claims that every run passes, and none of this is ever run.
+
+import ./desktop { Response, Restart, TimedEvent, TimedResponse }
+import ./policy { Policy }
+
+pub type Request = snooze | restart
+
+// What the lines so far add up to.
+pub spec data Books {
+  is_true: Bool = true,  // every line has fitted the ones before it
+  is_fair: Bool = true,  // every line has kept the replacement's promises
+  events_begun: Int = 0,
+  now: Int = 0,              // the time that the lines have reached
+  next_event_at: Int = 0,    // the total of the work and the sleep
+  request: Request? = none,  // what the developer has just asked for, until it's answered
+  awake_since: Int = 0,
+  frozen_until: Int = 0,
+  warned_since: Int? = none,
+  restarts: List<Restart> = [],
+}
+
+// A response is read after the events that had begun by then, and before the rest.
+pub spec fn audit(policy: Policy, events: [TimedEvent], responses: [TimedResponse]) -> Books {
+  decreases events.size + responses.size
+
+  if responses.last() is some(timed) and timed.events_begun >= events.size {
+    return audit(policy, events, responses[..responses.size - 1]).after_response(policy, timed)
+  }
+
+  timed = events.last() else return Books {}
+  audit(policy, events[..events.size - 1], responses).after_event(timed)
+}
+
+pub spec fn Books.after_event(self, timed: TimedEvent) -> Books {
+  at = timed.at
+  next = Books {
+    ..self,
+    is_true: @is_true and at == @next_event_at and at >= @now and @request is none,
+    events_begun: @events_begun + 1,
+    now: at,
+  }
+
+  match timed.event {
+    :download(_) | :install(_) | :download_and_install(_) | :build(_) => next
+    :snooze => Books { ..next, request: :snooze }
+    :restart => Books { ..next, request: :restart }
+    :work(minutes) => Books { ..next, next_event_at: at + minutes }
+    :sleep(minutes) => Books {
+      ..next,
+      now: at + minutes,
+      next_event_at: at + minutes,
+      awake_since: at + minutes,
+    }
+    :freeze(minutes) => Books { ..next, frozen_until: max(@frozen_until, at + minutes) }
+  }
+}
+
+pub spec fn Books.after_response(self, policy: Policy, timed: TimedResponse) -> Books {
+  at = timed.at
+  next = Books {
+    ..self,
+    is_true: @is_true
+      and timed.events_begun == @events_begun
+      and at >= @now
+      and @fits(at, timed.response),
+    is_fair: @is_fair and @allows(policy, at, timed.response),
+    now: at,
+    request: none,
+  }
+
+  match timed.response {
+    :decided(:warn(_)) => Books { ..next, warned_since: @warned_since else at }
+    :decided(_) => Books { ..next, warned_since: none }
+    :snooze_granted | :snooze_refused => next
+    :restarted(restart) => Books { ..next, warned_since: none, restarts: @restarts + [restart] }
+  }
+}
+
+// What's true under either scheduler. The harms are judged from a restart's record, so that has to
+// agree with the books.
+spec fn Books.fits(self, at: Int, response: Response) -> Bool {
+  match response {
+    :decided(_) => @request is none
+    :snooze_granted | :snooze_refused => @request is some(:snooze)
+    :restarted(restart) => (if restart.is_forced {
+      @request is none
+    } else {
+      @request is some(:restart)
+    })
+      and restart.situation.now == at
+      and restart.situation.awake_since == @awake_since
+      and restart.situation.frozen_until == @frozen_until
+      and restart.situation.warned_since == @warned_since
+  }
+}
+
+// What the replacement promises.
+spec fn Books.allows(self, policy: Policy, at: Int, response: Response) -> Bool {
+  match response {
+    :decided(_) | :snooze_granted | :snooze_refused => true
+    :restarted(restart) => not restart.is_forced or @allows_forced_restart(policy, at)
+  }
+}
+
+// **Rules 1 and 4.** The warning has been up for a full period, awake, and there's no freeze.
+spec fn Books.allows_forced_restart(self, policy: Policy, at: Int) -> Bool {
+  @warned_since is some(since)
+    and max(since, @awake_since) + policy.warning <= at
+    and @frozen_until <= at
+}

@@ -1,0 +1,24 @@
+// Why every run passes the audit: between steps, the desktop's state agrees with the books.
+part of desktop
+
+spec fn Desktop.books(self) -> Books { audit(@policy, @events, @responses) }
+
+// The audit has found nothing so far, and the desktop knows what the books do.
+spec fn Desktop.agrees_with(self, books: Books) -> Bool {
+  books.is_true
+    and (books.is_fair or @older is not none)
+    and books.events_begun == @events.size
+    and (@responses.last() is none or @responses[@responses.size - 1].events_begun <= @events.size)
+    and books.now <= @situation.now
+    and books.awake_since == @situation.awake_since
+    and books.frozen_until == @situation.frozen_until
+    and books.warned_since == @situation.warned_since
+    and (books.warned_since is not none) == (@action is :warn(_))
+    and books.restarts == @restarts
+}
+
+// Something may have changed since the scheduler was last consulted.
+spec fn Desktop.is_ready(self) -> Bool { @agrees_with(@books()) and @books().request is none }
+
+// The scheduler's latest answer still stands.
+spec fn Desktop.is_settled(self) -> Bool { @is_ready() }
