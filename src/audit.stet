@@ -4,6 +4,7 @@
 
 import ./desktop { Response, Restart, TimedEvent, TimedResponse }
 import ./policy { Policy }
+import ./updates { Update, has_installed }
 
 pub type Request = snooze | restart
 
@@ -18,11 +19,14 @@ pub spec data Books {
   awake_since: Int = 0,
   frozen_until: Int = 0,
   warned_since: Int? = none,
+  installed: List<Text> = [],  // what has been installed since the last restart
   restarts: List<Restart> = [],
 }
 
 // A response is read after the events that had begun by then, and before the rest.
 pub spec fn audit(policy: Policy, events: [TimedEvent], responses: [TimedResponse]) -> Books {
+  opaque
+
   decreases events.size + responses.size
 
   if responses.last() is some(timed) and timed.events_begun >= events.size {
@@ -43,7 +47,9 @@ pub spec fn Books.after_event(self, timed: TimedEvent) -> Books {
   }
 
   match timed.event {
-    :download(_) | :install(_) | :download_and_install(_) | :build(_) => next
+    :download(_) | :build(_) => next
+    :install(name) => next.after_install(name)
+    :download_and_install(arrival) => next.after_install(arrival.name)
     :snooze => Books { ..next, request: :snooze }
     :restart => Books { ..next, request: :restart }
     :work(minutes) => Books { ..next, next_event_at: at + minutes }
@@ -55,6 +61,10 @@ pub spec fn Books.after_event(self, timed: TimedEvent) -> Books {
     }
     :freeze(minutes) => Books { ..next, frozen_until: max(@frozen_until, at + minutes) }
   }
+}
+
+spec fn Books.after_install(self, name: Text) -> Books {
+  Books { ..self, installed: @installed + [name] }
 }
 
 pub spec fn Books.after_response(self, policy: Policy, timed: TimedResponse) -> Books {
@@ -74,7 +84,12 @@ pub spec fn Books.after_response(self, policy: Policy, timed: TimedResponse) -> 
     :decided(:warn(_)) => Books { ..next, warned_since: @warned_since else at }
     :decided(_) => Books { ..next, warned_since: none }
     :snooze_granted | :snooze_refused => next
-    :restarted(restart) => Books { ..next, warned_since: none, restarts: @restarts + [restart] }
+    :restarted(restart) => Books {
+      ..next,
+      warned_since: none,
+      installed: [],
+      restarts: @restarts + [restart],
+    }
   }
 }
 
@@ -93,7 +108,15 @@ spec fn Books.fits(self, at: Int, response: Response) -> Bool {
       and restart.situation.awake_since == @awake_since
       and restart.situation.frozen_until == @frozen_until
       and restart.situation.warned_since == @warned_since
+      and restart.cleared.all(update => update.is_installed)
+      and @match_installed(restart.cleared)
   }
+}
+
+// **Rule 3.** The installed ones among these updates are exactly those that the history has
+// installed since the last restart.
+pub spec fn Books.match_installed(self, updates: [Update]) -> Bool {
+  every name: Text { @installed.has(name) == has_installed(updates, name) }
 }
 
 // What the replacement promises.
@@ -105,7 +128,7 @@ spec fn Books.allows(self, policy: Policy, at: Int, response: Response) -> Bool 
 }
 
 // **Rules 1 and 4.** The warning has been up for a full period, awake, and there's no freeze.
-spec fn Books.allows_forced_restart(self, policy: Policy, at: Int) -> Bool {
+pub spec fn Books.allows_forced_restart(self, policy: Policy, at: Int) -> Bool {
   @warned_since is some(since)
     and max(since, @awake_since) + policy.warning <= at
     and @frozen_until <= at

@@ -73,6 +73,12 @@ pub fn play(policy: Policy, scheduler: Scheduler, events: [Event]) -> Run {
       and (books.is_fair or scheduler is :older)
       and books.request is none
       and books.restarts == result.restarts
+      and books.match_installed(result.left_pending)
+  }
+
+  // The replacement restarts for every update that's installed.
+  claim if succeeds and scheduler is :replacement {
+    result.left_pending.all(update => not update.is_installed)
   }
 
   var desktop = Desktop(policy, scheduler)
@@ -169,6 +175,9 @@ fn Desktop.apply(edit self, event: Event) {
 // Records the event. A sleep or a freeze takes effect in the same step, so that the record and the
 // situation always agree.
 fn Desktop.begin(edit self, event: Event) {
+  proved require @is_ready()
+  claim @books() == (old self).books().after_event(TimedEvent { at: old @situation.now, event })
+
   now = @situation.now
   @events.push(TimedEvent { at: now, event })
   if event is :freeze(minutes) {
@@ -186,11 +195,11 @@ fn Desktop.begin(edit self, event: Event) {
 fn Desktop.work_until(edit self, end: Int) {
   proved require @is_settled()
   claim if succeeds { @is_settled() and @situation.now == end }
-  claim @events == old @events and @books().next_event_at == (old self).books().next_event_at
+  claim @is_same_event(old self)
 
   while @action is :wait(until) | :warn(until) and until <= end {
     invariant @is_settled()
-    invariant @events == old @events and @books().next_event_at == (old self).books().next_event_at
+    invariant @is_same_event(old self)
 
     @advance_to(until)
     @consult()
@@ -209,7 +218,7 @@ fn Desktop.advance_to(edit self, time: Int) {
 fn Desktop.consult(edit self) {
   proved require @is_ready()
   claim if succeeds { @is_settled() and @situation.now == old @situation.now }
-  claim @events == old @events and @books().next_event_at == (old self).books().next_event_at
+  claim @is_same_event(old self)
 
   var action = @decide()
   if action is :restart {
@@ -244,6 +253,10 @@ fn Desktop.may_snooze(edit self) -> Bool {
 }
 
 fn Desktop.snooze(edit self) {
+  proved require @agrees_with(@books()) and @books().request is some(:snooze)
+  claim if succeeds { @is_ready() }
+  claim @is_same_event(old self) and @situation == old @situation
+
   if not @may_snooze() { return @respond(:snooze_refused) }
   @register.record_snooze(@situation.now)
   @respond(:snooze_granted)
@@ -256,6 +269,19 @@ fn Desktop.start_build(edit self, minutes: Minutes) {
 
 fn Desktop.restart(edit self, is_forced: Bool) {
   proved require if is_forced and @older is none { is_fair(@situation, @policy.warning, @events) }
+  proved require @agrees_with(@books())
+  proved require if is_forced {
+    @books().request is none
+  } else {
+    @books().request is some(:restart)
+  }
+
+  proved require if is_forced and @older is none {
+    @books().allows_forced_restart(@policy, @situation.now)
+  }
+
+  claim if succeeds { @is_ready() }
+  claim @is_same_event(old self) and @situation.now == old @situation.now
 
   awake = @minutes_awake()
   lost_work = @builds.filter(build => awake < build.ends).sum(build => awake - build.started)

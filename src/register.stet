@@ -3,7 +3,7 @@
 // by entry, and the claims say what follows from that for the rules.
 
 import ./legacy
-import ./updates { Update, last_snooze, restart_deadline, snoozes_used }
+import ./updates { Update, has_installed, last_snooze, restart_deadline, snoozes_used }
 
 pub table BrokenRegister | message: Str {
   refused                | "the Go register refused an update"
@@ -40,6 +40,10 @@ pub fn Register.download(edit self, name: Str, deadline: Int, replaces: Str?) {
       }
   }
 
+  claim every other: Text {
+    has_installed(@pending, other) == has_installed(old @pending, other)
+  }
+
   after = @handle.download(name, deadline, replaces) catch _ { fail BrokenRegister.refused }
   if @has(name) or after != with_download(@pending, name, deadline, replaces) {
     fail BrokenRegister.bad_download
@@ -66,7 +70,9 @@ pub fn Register.install(edit self, name: Str, now: Int) {
   // Installing marks that update, and leaves every count and deadline alone.
   claim if succeeds { is_installed_version(old @pending, @pending, name) }
   claim if succeeds {
-    @pending.any(update => update.name == name and update.is_installed)
+    every other: Text {
+      has_installed(@pending, other) == (other == name or has_installed(old @pending, other))
+    }
   }
 
   after = @handle.install(name, now) catch _ { fail BrokenRegister.refused }
@@ -89,6 +95,9 @@ pub fn Register.record_snooze(edit self, now: Int) {
   claim if succeeds { snoozes_used(@pending) == snoozes_used(old @pending) + 1 }
   claim if succeeds { last_snooze(@pending) == now }
   claim restart_deadline(@pending) == restart_deadline(old @pending)
+  claim every other: Text {
+    has_installed(@pending, other) == has_installed(old @pending, other)
+  }
 
   after = @handle.record_snooze(now)
   needs_restart = @pending.any(update => update.is_installed)

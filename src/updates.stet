@@ -17,6 +17,10 @@ pub fn Update.due(self) -> Int {
   min(@deadline, @earlier_deadlines.min() else @deadline)
 }
 
+pub spec fn has_installed(updates: [Update], name: Str) -> Bool {
+  updates.any(update => update.is_installed and update.name == name)
+}
+
 // When the next restart has to have happened, or none if no update needs one.
 pub fn restart_deadline(updates: [Update]) -> Int? {
   claim (result is not none) == updates.any(update => update.is_installed)

@@ -15,10 +15,22 @@ spec fn Desktop.agrees_with(self, books: Books) -> Bool {
     and books.warned_since == @situation.warned_since
     and (books.warned_since is not none) == (@action is :warn(_))
     and books.restarts == @restarts
+    and books.match_installed(@register.pending)
 }
 
 // Something may have changed since the scheduler was last consulted.
 spec fn Desktop.is_ready(self) -> Bool { @agrees_with(@books()) and @books().request is none }
 
 // The scheduler's latest answer still stands.
-spec fn Desktop.is_settled(self) -> Bool { @is_ready() }
+spec fn Desktop.is_settled(self) -> Bool {
+  @is_ready() and @action is not :restart and (@older is not none or @follows_decision())
+}
+
+spec fn Desktop.follows_decision(self) -> Bool {
+  (@action is :idle) == not @register.pending.any(update => update.is_installed)
+}
+
+// No event has begun since `earlier`.
+spec fn Desktop.is_same_event(self, earlier: Desktop) -> Bool {
+  @events == earlier.events and @books().next_event_at == earlier.books().next_event_at
+}
