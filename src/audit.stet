@@ -3,8 +3,9 @@
 // state. `desktop.play` claims that every run passes, and none of this is ever run.
 
 import ./desktop { Response, Restart, TimedEvent, TimedResponse }
+import ./history { Arrival }
 import ./policy { Policy }
-import ./updates { Update, has_installed }
+import ./updates { Update, due_of, has_installed, restart_deadline }
 
 pub type Request = snooze | restart
 
@@ -19,7 +20,9 @@ pub spec data Books {
   awake_since: Int = 0,
   frozen_until: Int = 0,
   warned_since: Int? = none,
-  installed: List<Text> = [],  // what has been installed since the last restart
+  installed: List<Text> = [],           // what has been installed since the last restart
+  due: SpecMap<Text, Int> = SpecMap(),  // the deadline that binds each pending update
+  deadline: Int? = none,                // the earliest of those that are installed
   restarts: List<Restart> = [],
 }
 
@@ -47,9 +50,10 @@ pub spec fn Books.after_event(self, timed: TimedEvent) -> Books {
   }
 
   match timed.event {
-    :download(_) | :build(_) => next
+    :build(_) => next
+    :download(arrival) => next.after_arrival(arrival)
     :install(name) => next.after_install(name)
-    :download_and_install(arrival) => next.after_install(arrival.name)
+    :download_and_install(arrival) => next.after_arrival(arrival).after_install(arrival.name)
     :snooze => Books { ..next, request: :snooze }
     :restart => Books { ..next, request: :restart }
     :work(minutes) => Books { ..next, next_event_at: at + minutes }
@@ -63,8 +67,22 @@ pub spec fn Books.after_event(self, timed: TimedEvent) -> Books {
   }
 }
 
-spec fn Books.after_install(self, name: Text) -> Books {
-  Books { ..self, installed: @installed + [name] }
+// **Rule 2.** An update is due no later than a pending one that it supersedes, and its arrival
+// leaves the coming restart alone.
+pub spec fn Books.after_arrival(self, arrival: Arrival) -> Books {
+  // The map only holds 64 bits, as does the register.
+  own = @now + arrival.due_in
+  if not (Int.min_value() <= own <= Int.max_value()) { return Books { ..self, is_true: false } }
+
+  original = arrival.replaces else return Books { ..self, due: @due.with_entry(arrival.name, own) }
+  kept = if @installed.has(original) { @due } else { @due.without(original) }
+  Books { ..self, due: kept.with_entry(arrival.name, min(own, @due.get(original) else own)) }
+}
+
+// An install can only bring the coming restart's deadline forward.
+pub spec fn Books.after_install(self, name: Text) -> Books {
+  due = @due.get(name) else return Books { ..self, is_true: false }
+  Books { ..self, installed: @installed + [name], deadline: min(due, @deadline else due) }
 }
 
 pub spec fn Books.after_response(self, policy: Policy, timed: TimedResponse) -> Books {
@@ -88,6 +106,8 @@ pub spec fn Books.after_response(self, policy: Policy, timed: TimedResponse) -> 
       ..next,
       warned_since: none,
       installed: [],
+      due: @due.filter((name, _) => not @installed.has(name)),
+      deadline: none,
       restarts: @restarts + [restart],
     }
   }
@@ -109,14 +129,20 @@ spec fn Books.fits(self, at: Int, response: Response) -> Bool {
       and restart.situation.frozen_until == @frozen_until
       and restart.situation.warned_since == @warned_since
       and restart.cleared.all(update => update.is_installed)
-      and @match_installed(restart.cleared)
+      and @match_coming_restart(restart.cleared)
   }
 }
 
 // **Rule 3.** The installed ones among these updates are exactly those that the history has
-// installed since the last restart.
-pub spec fn Books.match_installed(self, updates: [Update]) -> Bool {
-  every name: Text { @installed.has(name) == has_installed(updates, name) }
+// installed since the last restart, and they have the deadline that it gave them.
+pub spec fn Books.match_coming_restart(self, updates: [Update]) -> Bool {
+  restart_deadline(updates) == @deadline
+    and every name: Text { has_installed(updates, name) == @installed.has(name) }
+}
+
+// No other update has been lost either.
+pub spec fn Books.match_register(self, updates: [Update]) -> Bool {
+  @match_coming_restart(updates) and every name: Text { due_of(updates, name) == @due.get(name) }
 }
 
 // What the replacement promises.

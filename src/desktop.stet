@@ -73,7 +73,7 @@ pub fn play(policy: Policy, scheduler: Scheduler, events: [Event]) -> Run {
       and (books.is_fair or scheduler is :older)
       and books.request is none
       and books.restarts == result.restarts
-      and books.match_installed(result.left_pending)
+      and books.match_register(result.left_pending)
   }
 
   // The replacement restarts for every update that's installed.

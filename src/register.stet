@@ -3,7 +3,7 @@
 // by entry, and the claims say what follows from that for the rules.
 
 import ./legacy
-import ./updates { Update, has_installed, last_snooze, restart_deadline, snoozes_used }
+import ./updates { Update, due_of, has_installed, last_snooze, restart_deadline, snoozes_used }
 
 pub table BrokenRegister | message: Str {
   refused                | "the Go register refused an update"
@@ -44,6 +44,26 @@ pub fn Register.download(edit self, name: Str, deadline: Int, replaces: Str?) {
     has_installed(@pending, other) == has_installed(old @pending, other)
   }
 
+  // The new update inherits its original's deadline, and withdraws it unless it's installed.
+  claim if succeeds {
+    every other: Text {
+      due_of(@pending, other)
+        == if other == name {
+          some(
+            if replaces is some(original) and due_of(old @pending, original) is some(due) {
+              min(deadline, due)
+            } else {
+              deadline
+            }
+          )
+        } else if replaces == other and not has_installed(old @pending, other) {
+          none
+        } else {
+          due_of(old @pending, other)
+        }
+    }
+  }
+
   after = @handle.download(name, deadline, replaces) catch _ { fail BrokenRegister.refused }
   if @has(name) or after != with_download(@pending, name, deadline, replaces) {
     fail BrokenRegister.bad_download
@@ -75,6 +95,12 @@ pub fn Register.install(edit self, name: Str, now: Int) {
     }
   }
 
+  claim every other: Text { due_of(@pending, other) == due_of(old @pending, other) }
+  claim if succeeds {
+    due_of(@pending, name) is some(due)
+      and restart_deadline(@pending) == min(due, restart_deadline(old @pending) else due)
+  }
+
   after = @handle.install(name, now) catch _ { fail BrokenRegister.refused }
   was_waiting = @pending.any(update => update.name == name and not update.is_installed)
   if not was_waiting or not is_installed_version(@pending, after, name) {
@@ -98,6 +124,8 @@ pub fn Register.record_snooze(edit self, now: Int) {
   claim every other: Text {
     has_installed(@pending, other) == has_installed(old @pending, other)
   }
+
+  claim every other: Text { due_of(@pending, other) == due_of(old @pending, other) }
 
   after = @handle.record_snooze(now)
   needs_restart = @pending.any(update => update.is_installed)
@@ -129,6 +157,20 @@ pub fn Register.record_restart(edit self) -> List<Update> {
 
   claim if succeeds {
     @pending == (old @pending).filter(update => not update.is_installed)
+  }
+
+  // The coming restart goes with them.
+  claim if succeeds {
+    restart_deadline(result) == restart_deadline(old @pending)
+      and restart_deadline(@pending) is none
+  }
+
+  claim if succeeds {
+    every name: Text {
+      has_installed(result, name) == has_installed(old @pending, name)
+        and due_of(@pending, name)
+          == if has_installed(result, name) { none } else { due_of(old @pending, name) }
+    }
   }
 
   after = @handle.record_restart()

@@ -21,6 +21,11 @@ pub spec fn has_installed(updates: [Update], name: Str) -> Bool {
   updates.any(update => update.is_installed and update.name == name)
 }
 
+// None if no update has that name.
+pub spec fn due_of(updates: [Update], name: Str) -> Int? {
+  updates.first_where(update => update.name == name).map(update => update.due())
+}
+
 // When the next restart has to have happened, or none if no update needs one.
 pub fn restart_deadline(updates: [Update]) -> Int? {
   claim (result is not none) == updates.any(update => update.is_installed)

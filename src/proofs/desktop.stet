@@ -15,7 +15,7 @@ spec fn Desktop.agrees_with(self, books: Books) -> Bool {
     and books.warned_since == @situation.warned_since
     and (books.warned_since is not none) == (@action is :warn(_))
     and books.restarts == @restarts
-    and books.match_installed(@register.pending)
+    and books.match_register(@register.pending)
 }
 
 // Something may have changed since the scheduler was last consulted.
