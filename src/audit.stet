@@ -5,7 +5,7 @@
 import ./desktop { Response, Restart, TimedEvent, TimedResponse }
 import ./history { Arrival }
 import ./policy { Policy }
-import ./updates { Update, due_of, has_installed, restart_deadline }
+import ./updates { Update, due_of, has_installed, last_snooze, restart_deadline, snoozes_used }
 
 pub type Request = snooze | restart
 
@@ -23,6 +23,8 @@ pub spec data Books {
   installed: List<Text> = [],           // what has been installed since the last restart
   due: SpecMap<Text, Int> = SpecMap(),  // the deadline that binds each pending update
   deadline: Int? = none,                // the earliest of those that are installed
+  snoozes: Int = 0,                     // those granted since the last restart
+  snoozed_at: Int? = none,              // the latest of them
   restarts: List<Restart> = [],
 }
 
@@ -101,13 +103,16 @@ pub spec fn Books.after_response(self, policy: Policy, timed: TimedResponse) -> 
   match timed.response {
     :decided(:warn(_)) => Books { ..next, warned_since: @warned_since else at }
     :decided(_) => Books { ..next, warned_since: none }
-    :snooze_granted | :snooze_refused => next
+    :snooze_granted => Books { ..next, snoozes: @snoozes + 1, snoozed_at: at }
+    :snooze_refused => next
     :restarted(restart) => Books {
       ..next,
       warned_since: none,
       installed: [],
       due: @due.filter((name, _) => not @installed.has(name)),
       deadline: none,
+      snoozes: 0,
+      snoozed_at: none,
       restarts: @restarts + [restart],
     }
   }
@@ -134,9 +139,11 @@ spec fn Books.fits(self, at: Int, response: Response) -> Bool {
 }
 
 // **Rule 3.** The installed ones among these updates are exactly those that the history has
-// installed since the last restart, and they have the deadline that it gave them.
+// installed since the last restart, and they have the deadline and the snoozes that it gave them.
 pub spec fn Books.match_coming_restart(self, updates: [Update]) -> Bool {
   restart_deadline(updates) == @deadline
+    and snoozes_used(updates) == @snoozes
+    and last_snooze(updates) == @snoozed_at
     and every name: Text { has_installed(updates, name) == @installed.has(name) }
 }
 
@@ -148,7 +155,9 @@ pub spec fn Books.match_register(self, updates: [Update]) -> Bool {
 // What the replacement promises.
 spec fn Books.allows(self, policy: Policy, at: Int, response: Response) -> Bool {
   match response {
-    :decided(_) | :snooze_granted | :snooze_refused => true
+    :decided(_) => true
+    :snooze_granted => @allows_snooze(policy, at)
+    :snooze_refused => not @allows_snooze(policy, at)
     :restarted(restart) => not restart.is_forced or @allows_forced_restart(policy, at)
   }
 }
@@ -158,4 +167,13 @@ pub spec fn Books.allows_forced_restart(self, policy: Policy, at: Int) -> Bool {
   @warned_since is some(since)
     and max(since, @awake_since) + policy.warning <= at
     and @frozen_until <= at
+}
+
+// **Rule 2.** Only a restart gives the snoozes back, and a snooze has to leave room for a warning
+// before the deadline.
+spec fn Books.allows_snooze(self, policy: Policy, at: Int) -> Bool {
+  @warned_since is not none
+    and @snoozes < policy.max_snoozes
+    and @deadline is some(deadline)
+    and at + policy.warning < deadline
 }

@@ -74,6 +74,13 @@ pub fn may_snooze(policy: Policy, pending: [Update], situation: Situation) -> Bo
     }
   }
 
+  // Nothing else is a reason to refuse.
+  claim if not result
+      and situation.warned_since is not none
+      and restart_deadline(pending) is some(deadline) {
+    snoozes_used(pending) >= policy.max_snoozes or situation.now + policy.warning >= deadline
+  }
+
   deadline = restart_deadline(pending) else return false
   situation.warned_since is not none
     and snoozes_used(pending) < policy.max_snoozes

@@ -89,6 +89,8 @@ fn with_download(before: [Update], name: Str, deadline: Int, replaces: Str?) -> 
 pub fn Register.install(edit self, name: Str, now: Int) {
   // Installing marks that update, and leaves every count and deadline alone.
   claim if succeeds { is_installed_version(old @pending, @pending, name) }
+  claim snoozes_used(@pending) == snoozes_used(old @pending)
+  claim last_snooze(@pending) == last_snooze(old @pending)
   claim if succeeds {
     every other: Text {
       has_installed(@pending, other) == (other == name or has_installed(old @pending, other))
@@ -160,6 +162,14 @@ pub fn Register.record_restart(edit self) -> List<Update> {
   }
 
   // The coming restart goes with them.
+  claim if succeeds {
+    snoozes_used(result) == snoozes_used(old @pending) and snoozes_used(@pending) == 0
+  }
+
+  claim if succeeds {
+    last_snooze(result) == last_snooze(old @pending) and last_snooze(@pending) is none
+  }
+
   claim if succeeds {
     restart_deadline(result) == restart_deadline(old @pending)
       and restart_deadline(@pending) is none
