@@ -155,18 +155,23 @@ pub spec fn Books.match_register(self, updates: [Update]) -> Bool {
 // What the replacement promises.
 spec fn Books.allows(self, policy: Policy, at: Int, response: Response) -> Bool {
   match response {
-    :decided(_) => true
+    :decided(:idle) => @deadline is none
+    :decided(:wait(until)) => @allows_wait(policy, until)
+    :decided(:warn(_)) => not @is_snoozed(policy, at)
+    :decided(:restart) => false
     :snooze_granted => @allows_snooze(policy, at)
     :snooze_refused => not @allows_snooze(policy, at)
     :restarted(restart) => not restart.is_forced or @allows_forced_restart(policy, at)
   }
 }
 
-// **Rules 1 and 4.** The warning has been up for a full period, awake, and there's no freeze.
+// **Rules 1 and 4.** The warning has been up for a full period, awake, and there's no freeze. No
+// snooze covered any of it.
 pub spec fn Books.allows_forced_restart(self, policy: Policy, at: Int) -> Bool {
   @warned_since is some(since)
     and max(since, @awake_since) + policy.warning <= at
     and @frozen_until <= at
+    and not @is_snoozed(policy, since)
 }
 
 // **Rule 2.** Only a restart gives the snoozes back, and a snooze has to leave room for a warning
@@ -176,4 +181,17 @@ spec fn Books.allows_snooze(self, policy: Policy, at: Int) -> Bool {
     and @snoozes < policy.max_snoozes
     and @deadline is some(deadline)
     and at + policy.warning < deadline
+}
+
+// **Rule 5.** A snooze lasts in full, unless the warning has to begin so as to end by the deadline.
+pub spec fn Books.is_snoozed(self, policy: Policy, at: Int) -> Bool {
+  @snoozed_at is some(snoozed_at)
+    and at < snoozed_at + policy.snooze
+    and @deadline is some(deadline)
+    and at + policy.warning < deadline
+}
+
+// **Rule 5.** No snooze runs past a deadline. Only a freeze can put the warning off that long.
+spec fn Books.allows_wait(self, policy: Policy, until: Int) -> Bool {
+  @deadline is some(deadline) and until + policy.warning <= max(deadline, @frozen_until)
 }

@@ -16,6 +16,14 @@ spec fn Desktop.agrees_with(self, books: Books) -> Bool {
     and (books.warned_since is not none) == (@action is :warn(_))
     and books.restarts == @restarts
     and books.match_register(@register.pending)
+    and (@older is not none or @heeds_snooze(books))
+}
+
+// A warning that a snooze covers is one that was snoozed just now, and is about to be taken down.
+spec fn Desktop.heeds_snooze(self, books: Books) -> Bool {
+  if @situation.warned_since is some(since) and books.is_snoozed(@policy, since) {
+    books.is_snoozed(@policy, @situation.now)
+  }
 }
 
 // Something may have changed since the scheduler was last consulted.
@@ -23,11 +31,12 @@ spec fn Desktop.is_ready(self) -> Bool { @agrees_with(@books()) and @books().req
 
 // The scheduler's latest answer still stands.
 spec fn Desktop.is_settled(self) -> Bool {
-  @is_ready() and @action is not :restart and (@older is not none or @follows_decision())
+  @is_ready() and @action is not :restart and (@older is not none or @follows_decision(@books()))
 }
 
-spec fn Desktop.follows_decision(self) -> Bool {
+spec fn Desktop.follows_decision(self, books: Books) -> Bool {
   (@action is :idle) == not @register.pending.any(update => update.is_installed)
+    and not (@situation.warned_since is some(since) and books.is_snoozed(@policy, since))
 }
 
 // No event has begun since `earlier`.
