@@ -20,11 +20,12 @@ pub spec data Books {
   awake_since: Int = 0,
   frozen_until: Int = 0,
   warned_since: Int? = none,
-  installed: List<Text> = [],           // what has been installed since the last restart
+  installed: List<Text> = [],  // what has been installed since the last restart
   due: SpecMap<Text, Int> = SpecMap(),  // the deadline that binds each pending update
-  deadline: Int? = none,                // the earliest of those that are installed
-  snoozes: Int = 0,                     // those granted since the last restart
-  snoozed_at: Int? = none,              // the latest of them
+  deadline: Int? = none,  // the earliest of those that are installed
+  restart_by: Int? = none,  // the same, but leaving room for a warning after a late install
+  snoozes: Int = 0,  // those granted since the last restart
+  snoozed_at: Int? = none,  // the latest of them
   restarts: List<Restart> = [],
 }
 
@@ -39,14 +40,15 @@ pub spec fn audit(policy: Policy, events: [TimedEvent], responses: [TimedRespons
   }
 
   timed = events.last() else return Books {}
-  audit(policy, events[..events.size - 1], responses).after_event(timed)
+  audit(policy, events[..events.size - 1], responses).after_event(policy, timed)
 }
 
-pub spec fn Books.after_event(self, timed: TimedEvent) -> Books {
+pub spec fn Books.after_event(self, policy: Policy, timed: TimedEvent) -> Books {
   at = timed.at
   next = Books {
     ..self,
     is_true: @is_true and at == @next_event_at and at >= @now and @request is none,
+    is_fair: @is_fair and @is_in_time(policy, at),
     events_begun: @events_begun + 1,
     now: at,
   }
@@ -54,8 +56,9 @@ pub spec fn Books.after_event(self, timed: TimedEvent) -> Books {
   match timed.event {
     :build(_) => next
     :download(arrival) => next.after_arrival(arrival)
-    :install(name) => next.after_install(name)
-    :download_and_install(arrival) => next.after_arrival(arrival).after_install(arrival.name)
+    :install(name) => next.after_install(policy, name)
+    :download_and_install(arrival) =>
+      next.after_arrival(arrival).after_install(policy, arrival.name)
     :snooze => Books { ..next, request: :snooze }
     :restart => Books { ..next, request: :restart }
     :work(minutes) => Books { ..next, next_event_at: at + minutes }
@@ -82,9 +85,15 @@ pub spec fn Books.after_arrival(self, arrival: Arrival) -> Books {
 }
 
 // An install can only bring the coming restart's deadline forward.
-pub spec fn Books.after_install(self, name: Text) -> Books {
+pub spec fn Books.after_install(self, policy: Policy, name: Text) -> Books {
   due = @due.get(name) else return Books { ..self, is_true: false }
-  Books { ..self, installed: @installed + [name], deadline: min(due, @deadline else due) }
+  restart_by = max(due, @now + policy.warning)
+  Books {
+    ..self,
+    installed: @installed + [name],
+    deadline: min(due, @deadline else due),
+    restart_by: min(restart_by, @restart_by else restart_by),
+  }
 }
 
 pub spec fn Books.after_response(self, policy: Policy, timed: TimedResponse) -> Books {
@@ -95,7 +104,7 @@ pub spec fn Books.after_response(self, policy: Policy, timed: TimedResponse) -> 
       and timed.events_begun == @events_begun
       and at >= @now
       and @fits(at, timed.response),
-    is_fair: @is_fair and @allows(policy, at, timed.response),
+    is_fair: @is_fair and @is_in_time(policy, at) and @allows(policy, at, timed.response),
     now: at,
     request: none,
   }
@@ -111,6 +120,7 @@ pub spec fn Books.after_response(self, policy: Policy, timed: TimedResponse) -> 
       installed: [],
       due: @due.filter((name, _) => not @installed.has(name)),
       deadline: none,
+      restart_by: none,
       snoozes: 0,
       snoozed_at: none,
       restarts: @restarts + [restart],
@@ -194,4 +204,12 @@ pub spec fn Books.is_snoozed(self, policy: Policy, at: Int) -> Bool {
 // **Rule 5.** No snooze runs past a deadline. Only a freeze can put the warning off that long.
 spec fn Books.allows_wait(self, policy: Policy, until: Int) -> Bool {
   @deadline is some(deadline) and until + policy.warning <= max(deadline, @frozen_until)
+}
+
+// **What the bank relies on.** An installed update only waits past its deadline for a freeze to
+// end, or for one warning after it was installed or the desktop woke.
+pub spec fn Books.is_in_time(self, policy: Policy, at: Int) -> Bool {
+  if @restart_by is some(time) {
+    at <= max(time, max(@frozen_until, @awake_since + policy.warning))
+  }
 }

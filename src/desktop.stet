@@ -176,7 +176,8 @@ fn Desktop.apply(edit self, event: Event) {
 // situation always agree.
 fn Desktop.begin(edit self, event: Event) {
   proved require @is_ready()
-  claim @books() == (old self).books().after_event(TimedEvent { at: old @situation.now, event })
+  claim @books()
+    == (old self).books().after_event(@policy, TimedEvent { at: old @situation.now, event })
 
   now = @situation.now
   @events.push(TimedEvent { at: now, event })

@@ -16,7 +16,7 @@ spec fn Desktop.agrees_with(self, books: Books) -> Bool {
     and (books.warned_since is not none) == (@action is :warn(_))
     and books.restarts == @restarts
     and books.match_register(@register.pending)
-    and (@older is not none or @heeds_snooze(books))
+    and (@older is not none or @heeds_snooze(books) and @can_warn_in_time(books))
 }
 
 // A warning that a snooze covers is one that was snoozed just now, and is about to be taken down.
@@ -24,6 +24,16 @@ spec fn Desktop.heeds_snooze(self, books: Books) -> Bool {
   if @situation.warned_since is some(since) and books.is_snoozed(@policy, since) {
     books.is_snoozed(@policy, @situation.now)
   }
+}
+
+// The warning that's up, or else one that began now, would end in time.
+spec fn Desktop.can_warn_in_time(self, books: Books) -> Bool {
+  start = max(@situation.warned_since else @situation.now, @situation.awake_since)
+  (books.restart_by is none) == (books.deadline is none)
+    and (books.restart_by else 0) >= (books.deadline else 0)
+    and (@situation.warned_since else @situation.now) <= @situation.now
+    and books.is_in_time(@policy, @situation.now)
+    and books.is_in_time(@policy, start + @policy.warning)
 }
 
 // Something may have changed since the scheduler was last consulted.
@@ -37,6 +47,8 @@ spec fn Desktop.is_settled(self) -> Bool {
 spec fn Desktop.follows_decision(self, books: Books) -> Bool {
   (@action is :idle) == not @register.pending.any(update => update.is_installed)
     and not (@situation.warned_since is some(since) and books.is_snoozed(@policy, since))
+    and (if @action is :wait(until) { books.is_in_time(@policy, until + @policy.warning) })
+    and (if @action is :warn(until) { books.is_in_time(@policy, until) })
 }
 
 // No event has begun since `earlier`.
