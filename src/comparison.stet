@@ -14,4 +14,13 @@ pub fn compare(policy: Policy, events: [Event]) -> Comparison {
   }
 }
 
-pub fn Comparison.differs(self) -> Bool { @older.restart_times() != @replacement.restart_times() }
+pub fn Comparison.differs(self) -> Bool {
+  // They agree if they restart equally often, and each time in the same minute.
+  claim result
+    == not (@older.restarts.size == @replacement.restarts.size
+      and every i, restart in @older.restarts {
+        restart.situation.now == @replacement.restarts[i].situation.now
+      })
+
+  @older.restart_times() != @replacement.restart_times()
+}

@@ -46,6 +46,56 @@ test "histories are valid, distinct and shortest first" (small: SmallPolicy) {
   expect sizes.is_sorted()
 }
 
+// Every event that NOTES.md lets a history have under the default policy, whether or not it fits.
+fn every_event(names: [Text]) -> List<Text> {
+  var events: List<Text> = [
+    "snooze", "restart", "work 5m", "work 2h", "sleep 15m", "sleep 4h15m", "freeze 2h", "build 2h",
+  ]
+  for index, name in names {
+    events.push("install {name}")
+    for verb in ["download", "install"] {
+      for due in ["1h15m", "4h15m"] {
+        events.push("{verb} {name} due {due}")
+        for original in names[..index] {
+          events.push("{verb} {name} due {due} replaces {original}")
+        }
+      }
+    }
+  }
+
+  events
+}
+
+// The updates are numbered as they arrive. The rest is from NOTES.md.
+fn could_begin_a_history(events: [Text]) -> Bool {
+  _ = history.read(events.join("; ")) catch _ { return false }
+  arrivals = events.filter(event => event.contains(" due "))
+  events[0].contains(" due ")
+    and (every i, arrival in arrivals { arrival.contains("KB{i + 1} due") })
+    and events.count(event => event.starts_with("build")) <= 1
+    and every i in 1..events.size {
+      events[i] != events[i - 1] or not ["snooze", "freeze 2h", "restart"].has(events[i])
+    }
+}
+
+test "the histories are just those that a search of every list of events finds" {
+  set_time_limit(120s)
+  (max_events, max_updates) = each((4, 2), (3, 3))
+  choices = every_event(List.filled_by(max_updates, i => "KB{i + 1}"))
+
+  var expected = List<Text>(), shorter: List<List<Text>> = [[]]
+  for _ in 0..max_events {
+    shorter = shorter
+      .flat_map(events => choices.map(event => events + [event]))
+      .filter(events => could_begin_a_history(events))
+    for events in shorter {
+      if not events[events.size - 1].starts_with("work") { expected.push(events.join("; ")) }
+    }
+  }
+
+  expect histories(Policy {}, max_events, max_updates).sorted() == expected.sorted()
+}
+
 test "a policy whose snoozes outlast the longest deadline is refused" {
   expect Lengths.of(Policy { max_snoozes: Int.max_value() }) is none
   expect Lengths.of(Policy { warning: policy.max_minutes }) is none

@@ -21,6 +21,7 @@ pub fn Survey.add(edit self, compared: Comparison) {
   claim @findings.values().sum(finding => finding.count)
     == (old @findings).values().sum(finding => finding.count)
       + if compared.older.restart_times() != compared.replacement.restart_times() { 1 } else { 0 }
+  claim @explored == old @explored + 1
 
   @explored += 1
   if not compared.differs() { return }
@@ -39,6 +40,11 @@ pub fn Survey.add(edit self, compared: Comparison) {
 
 // Ordered by the older scheduler's worst harm, and then as they were found.
 pub fn Survey.worst_first(self) -> List<Finding> {
+  // Every kind is listed, so the counts that are printed add up to the total.
+  claim result.size == @findings.size
+  claim result.sum(finding => finding.count) == @differing()
+  claim every finding in result { finding.example.differs() }
+
   @findings.entry_list().sorted_by(entry => entry.key.rank()).map(entry => entry.value)
 }
 
