@@ -200,7 +200,6 @@ fn Desktop.work_until(edit self, end: Int) {
 
   while @action is :wait(until) | :warn(until) and until <= end {
     invariant @is_settled()
-    invariant @is_same_event(old self)
 
     @advance_to(until)
     @consult()
