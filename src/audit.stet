@@ -1,6 +1,7 @@
-// The rules, stated of a whole history. An auditor reads the timeline that replay prints, a line at
-// a time, and keeps books of their own. They never see the register, the decision or the desktop's
-// state. `desktop.play` claims that every run passes, and none of this is ever run.
+// The rules in NOTES.md, stated of a whole history. An auditor reads the timeline that replay
+// prints, a line at a time, and keeps books of their own. They never see the register, the decision
+// or the desktop's state. `desktop.play` claims that every run passes, and none of this is ever
+// run.
 
 import ./desktop { Response, Restart, TimedEvent, TimedResponse }
 import ./history { Arrival }
@@ -13,6 +14,7 @@ pub type Request = snooze | restart
 pub spec data Books {
   is_true: Bool = true,  // every line has fitted the ones before it
   is_fair: Bool = true,  // every line has kept the replacement's promises
+
   events_begun: Int = 0,
   now: Int = 0,              // the time that the lines have reached
   next_event_at: Int = 0,    // the total of the work and the sleep
@@ -20,13 +22,15 @@ pub spec data Books {
   awake_since: Int = 0,
   frozen_until: Int = 0,
   warned_since: Int? = none,
-  installed: List<Text> = [],  // what has been installed since the last restart
-  due: SpecMap<Text, Int> = SpecMap(),  // the deadline that binds each pending update
-  deadline: Int? = none,  // the earliest of those that are installed
-  restart_by: Int? = none,  // the same, but leaving room for a warning after a late install
-  snoozes: Int = 0,  // those granted since the last restart
-  snoozed_at: Int? = none,  // the latest of them
   restarts: List<Restart> = [],
+  due: SpecMap<Text, Int> = SpecMap(),  // the deadline that binds each pending update
+
+  // The rest are about the coming restart, and start again after it.
+  installed: List<Text> = [],
+  deadline: Int? = none,    // the earliest that binds an installed update
+  restart_by: Int? = none,  // the same, but leaving room for a warning after a late install
+  snoozes: Int = 0,         // how many were granted
+  snoozed_at: Int? = none,  // the latest of them
 }
 
 // A response is read after the events that had begun by then, and before the rest.
@@ -134,18 +138,20 @@ spec fn Books.fits(self, at: Int, response: Response) -> Bool {
   match response {
     :decided(_) => @request is none
     :snooze_granted | :snooze_refused => @request is some(:snooze)
-    :restarted(restart) => (if restart.is_forced {
-      @request is none
-    } else {
-      @request is some(:restart)
-    })
-      and restart.situation.now == at
-      and restart.situation.awake_since == @awake_since
-      and restart.situation.frozen_until == @frozen_until
-      and restart.situation.warned_since == @warned_since
-      and restart.cleared.all(update => update.is_installed)
-      and @match_coming_restart(restart.cleared)
+    :restarted(restart) => @fits_restart(at, restart)
   }
+}
+
+spec fn Books.fits_restart(self, at: Int, restart: Restart) -> Bool {
+  was_asked_for = @request is some(:restart)
+  restart.is_forced == not was_asked_for
+    and @request is not some(:snooze)
+    and restart.situation.now == at
+    and restart.situation.awake_since == @awake_since
+    and restart.situation.frozen_until == @frozen_until
+    and restart.situation.warned_since == @warned_since
+    and restart.cleared.all(update => update.is_installed)
+    and @match_coming_restart(restart.cleared)
 }
 
 // **Rule 3.** The installed ones among these updates are exactly those that the history has

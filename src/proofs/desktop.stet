@@ -44,6 +44,7 @@ spec fn Desktop.is_settled(self) -> Bool {
   @is_ready() and @action is not :restart and (@older is not none or @follows_decision(@books()))
 }
 
+// The replacement isn't warning in a snooze, and is in time for as long as its action stands.
 spec fn Desktop.follows_decision(self, books: Books) -> Bool {
   (@action is :idle) == not @register.pending.any(update => update.is_installed)
     and not (@situation.warned_since is some(since) and books.is_snoozed(@policy, since))
