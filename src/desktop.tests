@@ -16,6 +16,12 @@ test "they agree on an ordinary day" {
   expect times("install A due 1d; work 5m; restart; install B due 1d") == ([5, 20], [5, 20])
 }
 
+test "overlapping updates share the snoozes, and only a restart renews them" {
+  used_up = "install A due 1d; snooze; install B due 1d; work 2h; snooze; work 2h"
+  expect times("{used_up}; snooze") == ([255], [255])
+  expect times("{used_up}; restart; install C due 1d; snooze") == ([240, 375], [240, 375])
+}
+
 test "a snooze in the minute that the warning ends is too late" {
   expect times("install A due 1d; work 14m; snooze") == ([149], [149])
   expect times("install A due 1d; work 15m; snooze") == ([15], [15])

@@ -13,6 +13,7 @@ const superseded = """
 
 const superseded_report: [u8] = embed "golden/superseded.txt"
 const dropped_report: [u8] = embed "golden/dropped.txt"
+const slept_report: [u8] = embed "golden/slept.txt"
 const two_events_report: [u8] = embed "golden/two_events.txt"
 
 fn with_tool(scene: fn()) {
@@ -33,6 +34,13 @@ test "replay shows both schedulers side by side" with scenarios {
   with_tool(() => {
     expect run_command("replay superseded") == differing(superseded_report)
     expect run_command("replay", input: dropped) == differing(dropped_report)
+  })
+}
+
+test "replay says how short the warning was, and how little work was lost" with scenarios {
+  slept = "restart; install A due 1d; work 4m; build 1h; work 1m; sleep 1h"
+  with_tool(() => {
+    expect run_command("replay", input: slept) == differing(slept_report)
   })
 }
 
@@ -59,8 +67,11 @@ test "explore prints the shortest history of each kind" with scenarios {
 test "--updates limits the updates in a history" with scenarios {
   with_tool(() => {
     // One of 4 arrivals, alone or followed by one of 6 events, or by an install if it's a download.
-    expect run_command("explore --events 2 --updates 1").stdout
-      .ends_with("Explored 30 histories of up to 2 events. The restart times differ in 6.\n")
+    one = run_command("explore --events 2 --updates 1")
+    expect one.stdout.ends_with(
+      "Explored 30 histories of up to 2 events. The restart times differ in 6.\n"
+    )
+    expect one.exit_code == 1
 
     two = run_command("explore --events 3 --all").stdout
     three = run_command("explore --events 3 --updates 3 --all").stdout
