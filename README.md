@@ -61,23 +61,43 @@ warning off, but never so far that it couldn't end by the deadline.
 | A superseded update | Is forgotten, with its snoozes and its deadline | Still counts |
 
 ## What's proved, checked and tested
-**Proved** of the replacement, for every run that finishes:
-- In any history, the warning is up for the full warning period before a forced restart. No sleep
-  overlaps that period, and no freeze is in force at the restart. Recording when each event began
-  and when the warning appeared is only tested.
-- Given the register's entries, it never ignores an installed update, and grants no snooze beyond
-  the allowance. Only a freeze makes it wait too long to warn before a deadline. All of that counts
-  the snoozes and deadlines of superseded updates.
-- It doesn't warn or restart during a snooze, unless a deadline is no more than a warning away.
+`src/audit.stet` states the rules over a whole history. It works out the time, the deadlines and the
+snoozes from the events and the responses alone, and `desktop.play` is proved to pass it.
 
-It's also proved that `explore` counts a history as differing exactly when its restart times do, and
-that each example which it keeps does differ.
+**Proved** of the replacement, for any policy and any history, in every run that finishes:
+- The warning is up for the full warning period before a forced restart. No sleep overlaps that
+  period, and no freeze is in force at the restart.
+- A snooze is granted exactly when the warning is up, fewer than the allowance have been granted
+  since the last restart, and the deadline is more than a warning away. Superseding gives none back.
+- During a snooze, no warning begins and no restart is forced, unless the deadline is no more than a
+  warning away. Only a freeze makes it wait too long to warn before the deadline.
+- Every installed update gets its restart. It waits past its deadline only until a freeze ends, or
+  for one warning after it was installed or the desktop woke.
 
-**Checked on every call** to the Go register, since nothing is proved about Go:
-- A superseding update leaves the snooze count alone, and is due no later than a pending original.
-- A restart clears exactly the updates that the register lists as installed, and changes no other.
+**Proved** under either scheduler, in the same runs:
+- An update that supersedes a pending one is due by the earlier of their deadlines, however long the
+  chain. That's the deadline meant above, and the one that both schedulers are judged by.
+- A restart clears exactly the updates that the history has installed since the last one. An update
+  that's only downloaded stays pending until it's installed or superseded.
+- Events are recorded at their right times. A restart counts as forced unless the developer asked
+  for it, and its record has the history's own warning, sleep, freeze, snoozes and deadline.
+- A run is charged with each harm exactly when its record shows that harm. How many minutes of work
+  a restart lost is only tested.
 
-**Only tested:** the Go module, that the replacement grants the snoozes that it should, which
-histories are explored, lost work and the other harms, and reading and printing. The replacement's
-restarts are compared with a minute-by-minute model, on generated histories and on every explored
-one of up to four events under a small policy.
+It's also proved that the survey counts a history as differing exactly when its restart times do,
+that each example which it keeps does differ, and that the counts of its kinds add up to its total.
+That `explore` gives it every history, and prints what it found, is only tested.
+
+**Checked on every call** to the Go register, since nothing is proved about Go. After a download, an
+install, a snooze or a restart, every entry's name, deadlines, stage and snoozes have to be exactly
+what that change calls for. Otherwise the command stops and exits with 3. So what's proved above
+about deadlines, snoozes and clearing rests on these checks, and that a run finishes is only tested.
+The checks don't see the register's `Superseded` mark, which only the older scheduler reads.
+
+**Only tested,** besides those: when the older scheduler restarts, that the replacement doesn't put
+a warning off for longer than it needs to, the options, the exit codes, and reading and printing.
+- Both schedulers' restarts, lost work and harms are compared with a minute-by-minute model. That's
+  done on generated histories, on every explored one of up to four events under a small policy, and
+  on every three steps, from a list of 13, that follow the last snooze.
+- The explored histories are compared with a search of every list of events, for up to four events
+  with two updates, and three with three.
