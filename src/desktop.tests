@@ -46,6 +46,11 @@ test "superseding" {
   expect times("install A due 1h; download B due 1d replaces A") == ([], [15])
 }
 
+test "the older scheduler starts its warning again for a successor, however that's written" {
+  successor = each("install B due 1d replaces A", "download B due 1d replaces A; install B")
+  expect times("install A due 20m; work 10m; {successor}") == ([25], [15])
+}
+
 test "the last snooze that's allowed outlives its update too" {
   expect times("install A due 1d; snooze; work 2h; snooze; install B due 1d replaces A")
     == ([135], [255])
