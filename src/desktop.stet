@@ -151,6 +151,18 @@ fn Desktop.apply(edit self, event: Event) {
     @events == old @events + [TimedEvent { at: old @situation.now, event }]
   }
 
+  // The Go scheduler keeps state, so it has to see each change to the register before the next.
+  claim Register.download.calls.size
+      + Register.install.calls.size
+      + Register.record_snooze.calls.size
+    <= 1
+  claim if succeeds {
+    (after Register.download returned _ { Desktop.decide called })
+      and (after Register.install returned _ { Desktop.decide called })
+      and (after Register.record_snooze returned _ { Desktop.decide called })
+      and (after Register.record_restart returned _ { Desktop.decide called })
+  }
+
   now = @situation.now
   @begin(event)
   match event {
