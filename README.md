@@ -13,7 +13,7 @@ It needs Go 1.23 or later and a C compiler to build. Keep `tmp/main.foreign` bes
     stet build
     tmp/main explore
 
-That tries 8,084 histories of up to four events, and prints the shortest difference of each kind:
+That tries 7,490 histories of up to four events, and prints the shortest difference of each kind:
 
     install KB1 due 4h15m; build 2h; snooze; install KB2 due 4h15m replaces KB1
       older        restarts at 15m    LOSES WORK UNEXPECTEDLY, breaks a snooze
@@ -42,7 +42,7 @@ or `3d`, and printed times count from the start of the history.
 |-|-|
 | `download KB2 due 4h` | An update arrives, with a deadline in 4h. Add `replaces KB1` if it supersedes one. |
 | `install KB2` | It's installed, and now needs a restart. |
-| `install KB2 due 4h` | Both at once. This can take `replaces` too. |
+| `install KB2 due 4h` | Short for those two, and counts as one in `explore`. This can take `replaces` too. |
 | `work 30m`, `sleep 8h` | Time passes, awake or asleep. No other event takes time. |
 | `snooze` | The developer snoozes the warning, if there is one and it allows that. |
 | `restart` | The developer chooses to restart. |

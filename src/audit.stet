@@ -61,8 +61,6 @@ pub spec fn Books.after_event(self, policy: Policy, timed: TimedEvent) -> Books 
     :build(_) => next
     :download(arrival) => next.after_arrival(arrival)
     :install(name) => next.after_install(policy, name)
-    :download_and_install(arrival) =>
-      next.after_arrival(arrival).after_install(policy, arrival.name)
     :snooze => Books { ..next, request: :snooze }
     :restart => Books { ..next, request: :restart }
     :work(minutes) => Books { ..next, next_event_at: at + minutes }

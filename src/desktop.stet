@@ -9,7 +9,7 @@ import ./history { Event }
 import ./legacy
 import ./policy { Action, Minutes, Policy }
 import ./register { Register }
-import ./updates { Update }
+import ./updates { Update, due_of }
 
 pub type Scheduler = older | replacement
 
@@ -157,20 +157,25 @@ fn Desktop.apply(edit self, event: Event) {
       + Register.record_snooze.calls.size
     <= 1
   claim if succeeds {
-    (after Register.download returned _ { Desktop.decide called })
-      and (after Register.install returned _ { Desktop.decide called })
-      and (after Register.record_snooze returned _ { Desktop.decide called })
-      and (after Register.record_restart returned _ { Desktop.decide called })
+    (after Register.download returned _ { Desktop.consult called })
+      and (after Register.install returned _ { Desktop.consult called })
+      and (after Register.record_snooze returned _ { Desktop.consult called })
   }
 
   now = @situation.now
   @begin(event)
   match event {
-    :download(arrival) => @register.download(arrival.name, now + arrival.due_in, arrival.replaces)
-    :install(name) => @register.install(name, now)
-    :download_and_install(arrival) => {
+    :download(arrival) => {
       @register.download(arrival.name, now + arrival.due_in, arrival.replaces)
-      @register.install(arrival.name, now)
+      prove @books().match_coming_restart(@register.pending)
+      prove every name: Text { due_of(@register.pending, name) == @books().due.get(name) }
+      prove @is_ready()
+    }
+    :install(name) => {
+      @register.install(name, now)
+      prove @books().match_coming_restart(@register.pending)
+      prove @books().match_register(@register.pending)
+      prove @is_ready()
     }
     :snooze => @snooze()
     :restart => @restart(is_forced: false)
@@ -231,6 +236,10 @@ fn Desktop.consult(edit self) {
   proved require @is_ready()
   claim if succeeds { @is_settled() and @situation.now == old @situation.now }
   claim @is_same_event(old self)
+  claim if succeeds { Desktop.decide called }
+  claim if succeeds {
+    after Register.record_restart returned _ { Desktop.decide called }
+  }
 
   var action = @decide()
   if action is :restart {

@@ -1,12 +1,16 @@
 // Lists every short history that can be made from a few events, whose lengths are chosen to fall on
 // either side of the policy's thresholds.
 
-import ./history { Arrival, Event, Stages }
+import ./history { Arrival, Event, Stages, download_and_install }
 import ./policy { Minutes, Policy }
 
 pub type Positive = Int where it >= 1
 
+// An update that's installed as it arrives counts as one event, since that's how it's written.
 pub data Scope { max_events: Positive, max_updates: Positive }
+
+// One event, or a download and its install.
+type Step = List<Event>
 
 pub data Lengths {
   glance: Minutes,  // part of a warning
@@ -39,22 +43,24 @@ pub fn each_history<E>(lengths: Lengths, scope: Scope, visit: fn([Event]) fails 
 fn each_extension<E>(
   lengths: Lengths,
   max_updates: Int,
-  size: Int,
+  steps_left: Int,
   edit events: List<Event>,
   visit: fn([Event]) fails E,
 ) {
-  if events.size == size { return visit(events) }
-  for event in next_events(lengths, max_updates, events) {
-    // The desktop stays awake after the last event anyway, so this would repeat a shorter history.
-    if event is :work(_) and events.size == size - 1 { continue }
+  if steps_left == 0 { return visit(events) }
 
-    events.push(event)
-    each_extension(lengths, max_updates, size, edit events, visit)
-    _ = events.pop()
+  size = events.size
+  for step in next_steps(lengths, max_updates, events) {
+    // The desktop stays awake after the last event anyway, so this would repeat a shorter history.
+    if step is [:work(_)] and steps_left == 1 { continue }
+
+    events.extend(step)
+    each_extension(lengths, max_updates, steps_left - 1, edit events, visit)
+    events.truncate(size)
   }
 }
 
-fn next_events(lengths: Lengths, max_updates: Int, events: [Event]) -> List<Event> {
+fn next_steps(lengths: Lengths, max_updates: Int, events: [Event]) -> List<Step> {
   var stages = Stages()
   for event in events {
     stages.add(event) catch _ { panic("only valid events are offered") }
@@ -65,11 +71,13 @@ fn next_events(lengths: Lengths, max_updates: Int, events: [Event]) -> List<Even
   // Nothing matters to a scheduler until an update has arrived.
   if events.is_empty() { return next }
 
+  // Installing what has just arrived would repeat a shorter history.
   for name, stage in stages.by_name {
-    if stage is :downloaded { next.push(:install(name)) }
+    has_just_arrived = events.last() is some(:download(arrival)) and arrival.name == name
+    if stage is :downloaded and not has_just_arrived { next.push([:install(name)]) }
   }
 
-  if not events.any(event => event is :build(_)) { next.push(:build(lengths.snooze)) }
+  if not events.any(event => event is :build(_)) { next.push([:build(lengths.snooze)]) }
 
   timed: List<Event> = [
     :work(lengths.glance),
@@ -77,31 +85,31 @@ fn next_events(lengths: Lengths, max_updates: Int, events: [Event]) -> List<Even
     :sleep(lengths.warning),
     :sleep(lengths.roomy),
   ]
-  for event in timed { next.push_unique(event) }
+  for event in timed { next.push_unique([event]) }
 
   // Doing one of these twice in the same minute adds nothing.
   instant: List<Event> = [:snooze, :freeze(lengths.snooze), :restart]
   for event in instant {
-    if events.last() != event { next.push(event) }
+    if events.last() != event { next.push([event]) }
   }
 
   next
 }
 
-fn arrivals(lengths: Lengths, stages: Stages) -> List<Event> {
+fn arrivals(lengths: Lengths, stages: Stages) -> List<Step> {
   var originals: List<Text?> = [none]
   for name, stage in stages.by_name {
     if stage is not :replaced { originals.push(name) }
   }
 
-  var events = List<Event>()
+  var steps = List<Step>()
   for replaces in originals {
     for due_in in [lengths.roomy, lengths.tight] {
       arrival = Arrival { name: "KB{stages.by_name.size + 1}", due_in, replaces }
-      events.push(:download_and_install(arrival))
-      events.push(:download(arrival))
+      steps.push(download_and_install(arrival))
+      steps.push([:download(arrival)])
     }
   }
 
-  events
+  steps
 }

@@ -23,14 +23,15 @@ test "a history begins with an arrival" {
 test "everything that can follow a download" {
   start = "download KB1 due 1h15m; "
   expect histories(Policy {}, 2, 1).filter_map(text => text.strip_prefix(start))
-    == ["install KB1", "build 2h", "sleep 15m", "sleep 4h15m", "snooze", "freeze 2h", "restart"]
+    == ["build 2h", "sleep 15m", "sleep 4h15m", "snooze", "freeze 2h", "restart"]
 }
 
 test "work, overlapping and superseding are all tried" {
   all = histories(Policy {}, 3, 3)
   expect all.has("install KB1 due 4h15m; work 5m; snooze")
   expect all.has("install KB1 due 4h15m; work 2h; install KB2 due 1h15m")
-  expect all.has("install KB1 due 1h15m; download KB2 due 4h15m replaces KB1; install KB2")
+  expect all.has("install KB1 due 1h15m; install KB2 due 4h15m replaces KB1")
+  expect all.has("download KB1 due 1h15m; work 2h; install KB1")
   expect all.has(
     "download KB1 due 1h15m; download KB2 due 4h15m; install KB3 due 4h15m replaces KB1"
   )
@@ -42,7 +43,11 @@ test "histories are valid, distinct and shortest first" (small: SmallPolicy) {
   expect Set.of(all).size == all.size
 
   var sizes = List<Int>()
-  for text in all { sizes.push(history.read(text).size) }
+  for text in all {
+    expect history.show(history.read(text)) == text
+    sizes.push(text.split(';').count())
+  }
+
   expect sizes.is_sorted()
 }
 
@@ -66,12 +71,18 @@ fn every_event(names: [Text]) -> List<Text> {
   events
 }
 
+// Such a pair is written as one event.
+fn is_download_and_install(first: Str, second: Str) -> Bool {
+  second.strip_prefix("install ") is some(name) and first.starts_with("download {name} due")
+}
+
 // The updates are numbered as they arrive. The rest is from NOTES.md.
 fn could_begin_a_history(events: [Text]) -> Bool {
   _ = history.read(events.join("; ")) catch _ { return false }
   arrivals = events.filter(event => event.contains(" due "))
   events[0].contains(" due ")
     and (every i, arrival in arrivals { arrival.contains("KB{i + 1} due") })
+    and (every i in 1..events.size { not is_download_and_install(events[i - 1], events[i]) })
     and events.count(event => event.starts_with("build")) <= 1
     and every i in 1..events.size {
       events[i] != events[i - 1] or not ["snooze", "freeze 2h", "restart"].has(events[i])

@@ -10,7 +10,6 @@ pub data Arrival { name: Text, due_in: Minutes, replaces: Text? = none }
 pub type Event =
   | download(Arrival)
   | install(Text)
-  | download_and_install(Arrival)
   | snooze
   | restart
   | work(Minutes)
@@ -22,7 +21,6 @@ pub fn Event.words(self) -> Text {
   match self {
     :download(arrival) => "download {arrival.words()}"
     :install(name) => "install {name}"
-    :download_and_install(arrival) => "install {arrival.words()}"
     :snooze => "snooze"
     :restart => "restart"
     :work(minutes) => "work {span.show(minutes)}"
@@ -37,7 +35,26 @@ fn Arrival.words(self) -> Text {
   if @replaces is some(original) { "{start} replaces {original}" } else { start }
 }
 
-pub fn show(events: [Event]) -> Text { events.map(event => event.words()).join("; ") }
+// What `install NAME due TIME` is short for.
+pub fn download_and_install(arrival: Arrival) -> List<Event> {
+  [:download(arrival), :install(arrival.name)]
+}
+
+// Uses the short form wherever an update is installed as it arrives.
+pub fn show(events: [Event]) -> Text {
+  var parts = List<Text>()
+  for at, event in events {
+    if event is :install(name)
+        and events.get(at - 1) is some(:download(arrival))
+        and arrival.name == name {
+      parts[parts.size - 1] = "install {arrival.words()}"
+    } else {
+      parts.push(event.words())
+    }
+  }
+
+  parts.join("; ")
+}
 
 pub table Problem   | message: Str {
   unknown_event     | "expected download, install, snooze, restart, work, sleep, freeze or build, with the words that it takes"
@@ -61,8 +78,7 @@ pub fn Stages.new() -> Stages { Stages {} }
 
 pub fn Stages.add(edit self, event: Event) {
   match event {
-    :download(arrival) => @add_arrival(arrival, :downloaded)
-    :download_and_install(arrival) => @add_arrival(arrival, :installed)
+    :download(arrival) => @add_arrival(arrival)
     :install(name) => {
       if @current_stage(name) is :installed { fail Problem.already_installed }
       @by_name[name] = :installed
@@ -71,14 +87,14 @@ pub fn Stages.add(edit self, event: Event) {
   }
 }
 
-fn Stages.add_arrival(edit self, arrival: Arrival, stage: Stage) {
+fn Stages.add_arrival(edit self, arrival: Arrival) {
   if @by_name.has(arrival.name) { fail Problem.name_reused }
   if arrival.replaces is some(original) {
     _ = @current_stage(original)
     @by_name[original] = :replaced
   }
 
-  @by_name[arrival.name] = stage
+  @by_name[arrival.name] = :downloaded
 }
 
 fn Stages.current_stage(self, name: Str) -> Stage {
@@ -94,9 +110,10 @@ pub fn read(text: Str) -> List<Event> {
     for part in line.cut('#').0.split(';') {
       if part.is_blank() { continue }
       {
-        event = read_event(part.words().list())
-        stages.add(event)
-        events.push(event)
+        for event in read_part(part.words().list()) {
+          stages.add(event)
+          events.push(event)
+        }
       } catch problem {
         fail BadHistory { line: index + 1, event: part.trim(), problem }
       }
@@ -106,11 +123,15 @@ pub fn read(text: Str) -> List<Event> {
   events
 }
 
+fn read_part(words: [Str]) -> List<Event> {
+  if words is ["install", _, _, ..] { return download_and_install(read_arrival(words[1..])) }
+  [read_event(words)]
+}
+
 fn read_event(words: [Str]) -> Event {
   match words {
     ["download", ..] => :download(read_arrival(words[1..]))
     ["install", name] => :install(name)
-    ["install", ..] => :download_and_install(read_arrival(words[1..]))
     ["snooze"] => :snooze
     ["restart"] => :restart
     ["work", length] => :work(read_span(length))

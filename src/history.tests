@@ -1,12 +1,19 @@
 test "every kind of event reads back as it's shown" {
-  text = "download A due 4h; install A; install B due 1d replaces A; snooze; work 5m; "
+  text = "download A due 4h; work 5m; install A; install B due 1d replaces A; snooze; "
     + "sleep 8h; freeze 2h30m; build 3h; restart"
   expect show(read(text)) == text
 }
 
+test "a download and its install are shown as one, only if nothing comes between" {
+  expect show(read("download A due 4h; install A")) == "install A due 4h"
+
+  apart = "download A due 4h; download B due 4h; install A; install B"
+  expect show(read(apart)) == apart
+}
+
 test "lines, blank parts and comments" {
   expect read("# Monday\r\n  install A  due 90m ;;\n\nsnooze # lunch; restart\n")
-    == [:download_and_install(Arrival { name: "A", due_in: 90 }), :snooze]
+    == [:download(Arrival { name: "A", due_in: 90 }), :install("A"), :snooze]
   expect read("").is_empty()
 }
 

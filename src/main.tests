@@ -66,10 +66,10 @@ test "explore prints the shortest history of each kind" with scenarios {
 
 test "--updates limits the updates in a history" with scenarios {
   with_tool(() => {
-    // One of 4 arrivals, alone or followed by one of 6 events, or by an install if it's a download.
+    // One of 4 arrivals, alone or followed by one of 6 events.
     one = run_command("explore --events 2 --updates 1")
     expect one.stdout.ends_with(
-      "Explored 30 histories of up to 2 events. The restart times differ in 6.\n"
+      "Explored 28 histories of up to 2 events. The restart times differ in 6.\n"
     )
     expect one.exit_code == 1
 

@@ -155,10 +155,6 @@ fn Model.apply(edit self, event: Event) {
   match event {
     :download(arrival) => @download(arrival)
     :install(name) => @install(name)
-    :download_and_install(arrival) => {
-      @download(arrival)
-      @install(arrival.name)
-    }
     :snooze => @snooze()
     :restart => @restart(is_forced: false)
     :work(minutes) => for _ in 0..minutes { @pass_minute(is_awake: true) }

@@ -39,8 +39,8 @@ pub fn events_for(steps: [Step]) -> List<Event> {
         }
 
         current.push(name)
-        if not is_installed { downloaded.push(name) }
-        events.push(if is_installed { :download_and_install(arrival) } else { :download(arrival) })
+        events.push(:download(arrival))
+        if is_installed { events.push(:install(name)) } else { downloaded.push(name) }
       }
       :install(pick) => if not downloaded.is_empty() {
         events.push(:install(downloaded.remove(pick % downloaded.size)))

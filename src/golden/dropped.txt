@@ -1,5 +1,6 @@
 time  event                         older                       replacement
-  0m  install A due 1h              warns until 15m             warns until 15m
+  0m  download A due 1h
+  0m  install A                     warns until 15m             warns until 15m
   0m  snooze                        grants it, waits until 45m  grants it, waits until 45m
   0m  snooze                        refuses it                  refuses it
   0m  download B due 1d replaces A  drops the restart

@@ -28,4 +28,4 @@ install KB1 due 4h15m; download KB2 due 4h15m replaces KB1
   replacement  restarts at 15m
   4 histories of this kind
 
-Explored 62 histories of up to 2 events. The restart times differ in 10.
+Explored 60 histories of up to 2 events. The restart times differ in 10.
