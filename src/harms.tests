@@ -53,6 +53,17 @@ test "a snooze is broken up to its last minute, unless a deadline has come" {
   expect older_harms("install A due 46m; snooze; work 31m; install B due 1d replaces A") == []
 }
 
+test "a warning that begins during a snooze breaks it, even if the restart comes after" {
+  expect older_harms(
+    "install A due 1d; build 2h10m; snooze; work 105m; install B due 1d replaces A"
+  ) == [:lost_work, :broken_snooze]
+
+  // A snooze that's no longer than the warning has always ended by the restart.
+  brief = Policy { snooze: 15 }
+  events = history.read("install A due 1d; build 20m; snooze; install B due 1d replaces A")
+  expect harms_in(brief, desktop.play(brief, :older, events)) == [:lost_work, :broken_snooze]
+}
+
 test "a restart with no warning at all cuts it short" {
   expect older_harms("download A due 1h; work 1h; install A") == [:short_warning]
   expect older_harms("download A due 1h; work 61m; install A") == [:short_warning, :missed_deadline]
