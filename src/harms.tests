@@ -1,4 +1,5 @@
-import ./history
+import ./explore { Lengths, Scope, each_history }
+import ./history { Event }
 import ./samples { SmallPolicy, Step, events_for }
 
 // The harms of the older scheduler, and of the replacement.
@@ -88,6 +89,49 @@ test "superseding lets the older scheduler cheat the bank" {
   three = "install A due 1d; snooze; work 2h; snooze; install B due 1d replaces A; snooze"
   expect both(three) == ([:extra_snooze], [])
   expect both("{three}; download C due 1d replaces B") == ([:extra_snooze, :missed_deadline], [])
+}
+
+// Whether each snooze was granted.
+fn snooze_answers(run: Run, until: Int) -> List<Bool> {
+  run.responses
+    .filter(timed => timed.at <= until and timed.response is :snooze_granted | :snooze_refused)
+    .map(timed => timed.response is :snooze_granted)
+}
+
+// The replacement waits no longer than it has promised to. So if the older scheduler made the same
+// promises and restarts sooner, it has broken one, however the harms are defined.
+fn expect_early_restart_explained(rules: Policy, events: [Event]) {
+  older = desktop.play(rules, :older, events)
+  replacement = desktop.play(rules, :replacement, events)
+  first = older.restarts.first() else return
+  now = first.situation.now
+  if replacement.restart_times().any(time => time <= now) { return }
+  if snooze_answers(older, now) != snooze_answers(replacement, now) { return }
+
+  done = harms_in(rules, Run { ..older, restarts: [first] })
+  if not done.any(harm => harm is :short_warning | :in_freeze | :broken_snooze) {
+    panic("no surprise is reported for {history.show(events)}")
+  }
+}
+
+test "a restart that comes sooner than promised is always a surprise" (
+  small: SmallPolicy,
+  steps: List<Step>,
+) {
+  snoozed: List<Step> = [:arrive(12, true), :snooze]
+  expect_early_restart_explained(small.policy(), events_for(steps))
+  expect_early_restart_explained(small.policy(), events_for(snoozed + steps))
+}
+
+test "and in every history of up to four events" {
+  set_time_limit(120s)
+  rules = Policy { warning: 3, snooze: each(3, 4) }
+  lengths = Lengths.of(rules) else panic("the policy is short")
+  each_history(
+    lengths,
+    Scope { max_events: 4, max_updates: 2 },
+    events => expect_early_restart_explained(rules, events),
+  )
 }
 
 test "the replacement's only harm is a missed deadline" (small: SmallPolicy, steps: List<Step>) {
