@@ -39,7 +39,9 @@ finding where is the command's job.
 - The replacement warns during the last minutes of a freeze, so that it can restart as that ends.
 - The developer may restart during a freeze. That restart is listed with the forced ones.
 - Work is lost *unexpectedly* if a forced restart kills a build that has run for a minute or more,
-  and it cuts the warning short, falls in a freeze, or breaks a snooze with no deadline to meet.
+  and it cuts the warning short, falls in a freeze, or breaks a snooze.
+- A snooze is broken if a forced restart comes before the snooze and a full warning after it have
+  run, with no deadline to meet.
 - Two differences are of one kind if each scheduler does the same harms in both.
 - An explored history begins with an update's arrival, has at most one build, doesn't end in `work`,
   and never snoozes, freezes or restarts twice in a row. Its lengths come from the policy.

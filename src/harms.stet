@@ -28,10 +28,12 @@ spec fn was_frozen(restart: Restart) -> Bool {
   restart.situation.frozen_until > restart.situation.now
 }
 
-// A snooze had time left to run, and every deadline was still to come.
+// A snooze had time left to run when a full warning would have had to begin, and every deadline was
+// still to come.
 spec fn was_snoozed(policy: Policy, restart: Restart) -> Bool {
   now = restart.situation.now
-  restart.cleared.any(update => update.snoozed_at is some(at) and now - at < policy.snooze)
+  start = now - policy.warning
+  restart.cleared.any(update => update.snoozed_at is some(at) and start - at < policy.snooze)
     and restart.cleared.any(update => update.is_installed)
     and restart.cleared.all(update => not update.is_installed or now < update.due())
 }
@@ -110,10 +112,11 @@ fn is_in_freeze(restart: Restart) -> Bool {
   restart.is_forced and restart.situation.now < restart.situation.frozen_until
 }
 
-// The restart came during a snooze, and no deadline called for it.
+// A snooze puts off the warning, so it promises its own length and then a full warning. The restart
+// came sooner than that, and no deadline called for it.
 fn breaks_snooze(policy: Policy, restart: Restart) -> Bool {
   restart.is_forced
     and last_snooze(restart.cleared) is some(snoozed_at)
     and restart_deadline(restart.cleared) is some(deadline)
-    and restart.situation.now < min(snoozed_at + policy.snooze, deadline)
+    and restart.situation.now < min(snoozed_at + policy.snooze + policy.warning, deadline)
 }

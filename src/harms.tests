@@ -46,12 +46,16 @@ test "one minute of work is enough to lose" {
 
 test "a snooze is broken up to its last minute, unless a deadline has come" {
   snoozed = "install A due 1d; snooze"
-  expect older_harms("{snoozed}; work 104m; install B due 1d replaces A") == [:broken_snooze]
-  expect older_harms("{snoozed}; work 105m; install B due 1d replaces A") == []
+  expect older_harms("{snoozed}; work 119m; install B due 1d replaces A") == [:broken_snooze]
+  expect older_harms("{snoozed}; work 120m; install B due 1d replaces A") == []
 
   expect older_harms("install A due 46m; snooze; work 30m; install B due 1d replaces A")
     == [:broken_snooze]
   expect older_harms("install A due 46m; snooze; work 31m; install B due 1d replaces A") == []
+
+  due_in_warning = "install A due 130m; snooze"
+  expect older_harms("{due_in_warning}; work 114m; install B due 1d replaces A") == [:broken_snooze]
+  expect older_harms("{due_in_warning}; work 115m; install B due 1d replaces A") == []
 }
 
 test "a warning that begins during a snooze breaks it, even if the restart comes after" {

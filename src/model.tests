@@ -28,6 +28,7 @@ data Model {
   pending: List<Pending> = [],
   snoozes: Int = 0,
   snooze_left: Int = 0,
+  promise_left: Int = 0,  // the snooze, and the warning that follows it
   freeze_left: Int = 0,
   warned_for: Int = 0,
   countdown: Int? = none,  // how long the older scheduler has been warning, asleep or not
@@ -79,7 +80,7 @@ fn Model.judge_restart(edit self, is_forced: Bool) {
   var surprises = List<Harm>()
   if @warned_for < @policy.warning { surprises.push(:short_warning) }
   if @freeze_left > 0 { surprises.push(:in_freeze) }
-  if @snooze_left > 0 and nearest is some(deadline) and deadline > @now {
+  if @promise_left > 0 and nearest is some(deadline) and deadline > @now {
     surprises.push(:broken_snooze)
   }
 
@@ -95,6 +96,7 @@ fn Model.restart(edit self, is_forced: Bool) {
   @builds.clear()
   @snoozes = 0
   @snooze_left = 0
+  @promise_left = 0
   @warned_for = 0
   @countdown = none
 }
@@ -103,6 +105,7 @@ fn Model.pass_minute(edit self, is_awake: Bool) {
   @warned_for = if is_awake and @is_warning() { @warned_for + 1 } else { 0 }
   @now += 1
   if @snooze_left > 0 { @snooze_left -= 1 }
+  if @promise_left > 0 { @promise_left -= 1 }
   if @freeze_left > 0 { @freeze_left -= 1 }
   @countdown = @countdown.map(minutes => minutes + 1)
   if is_awake {
@@ -144,6 +147,7 @@ fn Model.snooze(edit self) {
 
   @snoozes += 1
   @snooze_left = @policy.snooze
+  @promise_left = @policy.snooze + @policy.warning
   for edit update in @pending {
     if update.is_installed { update.snoozes += 1 }
   }
