@@ -64,6 +64,22 @@ test "explore prints the shortest history of each kind" with scenarios {
   })
 }
 
+test "explore finds work that's lost to a near deadline" with scenarios {
+  with_tool(() => {
+    expect run_command("explore --events 2").stdout.starts_with(
+      "install KB1 due 5m; build 2h\n"
+        + "  older        restarts at 5m   LOSES WORK UNEXPECTEDLY, cuts the warning short\n"
+    )
+  })
+}
+
+test "and work that's lost in a freeze, when the snooze is short" with scenarios {
+  with_tool(() => {
+    expect run_command("--snooze 5m explore --events 3").stdout
+      .contains("LOSES WORK UNEXPECTEDLY, restarts in a freeze")
+  })
+}
+
 test "--updates limits the updates in a history" with scenarios {
   with_tool(() => {
     // One of 4 arrivals, alone or followed by one of 6 events.
