@@ -1,3 +1,5 @@
+import ./desktop
+import ./harms { Harm, harms_in }
 import ./samples { SmallPolicy }
 
 fn histories(rules: Policy, max_events: Positive, max_updates: Positive) -> List<Text> {
@@ -105,6 +107,66 @@ test "the histories are just those that a search of every list of events finds" 
   }
 
   expect histories(Policy {}, max_events, max_updates).sorted() == expected.sorted()
+}
+
+// The ways in which README.md says that the older scheduler surprises a developer.
+type Cause = sleep | deadline | freeze | superseding
+
+fn cause_in(event: Event) -> Cause? {
+  match event {
+    :sleep(_) => :sleep
+    :freeze(_) => :freeze
+    :download(arrival) if arrival.replaces is not none => :superseding
+    else => none
+  }
+}
+
+// The history has this cause and no other. A deadline is what's left when there's none.
+fn loses_work_to(cause: Cause, rules: Policy, events: [Event]) -> Bool {
+  if not events.any(event => event is :build(_)) { return false }
+  if Set.of(events.filter_map(cause_in)).keys() != (if cause is :deadline { [] } else { [cause] }) {
+    return false
+  }
+
+  surprise: Harm = match cause {
+    :sleep | :deadline => :short_warning
+    :freeze => :in_freeze
+    :superseding => :broken_snooze
+  }
+
+  done = harms_in(rules, desktop.play(rules, :older, events))
+  done == [:lost_work, surprise]
+}
+
+data Found {}
+
+fn is_found(cause: Cause, rules: Policy) -> Bool {
+  lengths = Lengths.of(rules) else panic("the policy is short")
+
+  // A one-minute warning can only be slept through if the build began before the install.
+  max_events: Positive = if cause is :sleep and rules.warning == 1 { 5 } else { 4 }
+  each_history(lengths, Scope { max_events, max_updates: 2 }, events => {
+    if loses_work_to(cause, rules, events) { fail Found {} }
+  }) catch Found(_) {
+    return true
+  }
+
+  false
+}
+
+fn missed_causes(rules: Policy) -> List<Cause> {
+  Cause.all
+    .filter(cause => cause is not :superseding or rules.max_snoozes > 0)
+    .filter(cause => not is_found(cause, rules))
+}
+
+test "whatever the policy, each way to lose work is found" (small: SmallPolicy) {
+  expect missed_causes(small.policy()) == []
+}
+
+test "and when its lengths are far apart" {
+  set_time_limit(120s)
+  expect missed_causes(Policy { warning: each(1, 15, 600), snooze: each(1, 15, 120) }) == []
 }
 
 test "a policy whose snoozes outlast the longest deadline is refused" {
