@@ -45,4 +45,6 @@ finding where is the command's job.
 - Two differences are of one kind if each scheduler does the same harms in both.
 - An explored history begins with an update's arrival, has at most one build, doesn't end in `work`,
   and never snoozes, freezes or restarts twice in a row. Its lengths come from the policy.
+  Its builds and freezes outlast a warning, and its deadlines leave room for every snooze, for part
+  of one, or for only part of a warning.
 - A length of time is from 1m to 36500d, which keeps the policy within Go's `time.Duration`.

@@ -13,7 +13,7 @@ It needs Go 1.23 or later and a C compiler to build. Keep `tmp/main.foreign` bes
     stet build
     tmp/main explore
 
-That tries 7,490 histories of up to four events, and prints the shortest difference of each kind:
+That tries 15,552 histories of up to four events, and prints the shortest difference of each kind:
 
     install KB1 due 4h15m; build 2h; snooze; install KB2 due 4h15m replaces KB1
       older        restarts at 15m    LOSES WORK UNEXPECTEDLY, breaks a snooze
@@ -21,7 +21,7 @@ That tries 7,490 histories of up to four events, and prints the shortest differe
       12 histories of this kind
 
 `--all` prints every difference. `--events N` and `--updates N` widen the search from four events
-and two updates. Each extra event takes about ten times as long, so six take about a minute.
+and two updates. Each extra event takes about ten times as long, so six take a minute or two.
 
 `replay` shows one history step by step, from a file or standard input:
 

@@ -13,9 +13,10 @@ pub data Scope { max_events: Positive, max_updates: Positive }
 type Step = List<Event>
 
 pub data Lengths {
-  glance: Minutes,  // part of a warning
+  glance: Minutes,  // part of a warning, and a deadline that leaves no room for a whole one
   warning: Minutes,
   snooze: Minutes,
+  long: Minutes,   // a build or a freeze that outlasts a warning
   tight: Minutes,  // a deadline that cuts the first snooze short
   roomy: Minutes,  // a deadline that just fits every snooze, and the last warning
 }
@@ -27,6 +28,11 @@ pub fn Lengths.of(rules: Policy) -> Lengths? {
     glance: rules.warning.ceil_div(3),
     warning: rules.warning,
     snooze: rules.snooze,
+    long: if rules.snooze > rules.warning {
+      rules.snooze
+    } else {
+      try Minutes.of(rules.snooze + rules.warning)
+    },
     tight: try Minutes.of(rules.snooze / 2 + rules.warning),
     roomy: try Minutes.of(all_snoozes + rules.warning),
   }
@@ -77,7 +83,7 @@ fn next_steps(lengths: Lengths, max_updates: Int, events: [Event]) -> List<Step>
     if stage is :downloaded and not has_just_arrived { next.push([:install(name)]) }
   }
 
-  if not events.any(event => event is :build(_)) { next.push([:build(lengths.snooze)]) }
+  if not events.any(event => event is :build(_)) { next.push([:build(lengths.long)]) }
 
   timed: List<Event> = [
     :work(lengths.glance),
@@ -88,7 +94,7 @@ fn next_steps(lengths: Lengths, max_updates: Int, events: [Event]) -> List<Step>
   for event in timed { next.push_unique([event]) }
 
   // Doing one of these twice in the same minute adds nothing.
-  instant: List<Event> = [:snooze, :freeze(lengths.snooze), :restart]
+  instant: List<Event> = [:snooze, :freeze(lengths.long), :restart]
   for event in instant {
     if events.last() != event { next.push([event]) }
   }
@@ -104,10 +110,10 @@ fn arrivals(lengths: Lengths, stages: Stages) -> List<Step> {
 
   var steps = List<Step>()
   for replaces in originals {
-    for due_in in [lengths.roomy, lengths.tight] {
+    for due_in in [lengths.roomy, lengths.tight, lengths.glance] {
       arrival = Arrival { name: "KB{stages.by_name.size + 1}", due_in, replaces }
-      steps.push(download_and_install(arrival))
-      steps.push([:download(arrival)])
+      steps.push_unique(download_and_install(arrival))
+      steps.push_unique([:download(arrival)])
     }
   }
 

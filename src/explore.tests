@@ -19,6 +19,8 @@ test "a history begins with an arrival" {
     "download KB1 due 4h15m",
     "install KB1 due 1h15m",
     "download KB1 due 1h15m",
+    "install KB1 due 5m",
+    "download KB1 due 5m",
   ]
 }
 
@@ -61,7 +63,7 @@ fn every_event(names: [Text]) -> List<Text> {
   for index, name in names {
     events.push("install {name}")
     for verb in ["download", "install"] {
-      for due in ["1h15m", "4h15m"] {
+      for due in ["5m", "1h15m", "4h15m"] {
         events.push("{verb} {name} due {due}")
         for original in names[..index] {
           events.push("{verb} {name} due {due} replaces {original}")

@@ -58,8 +58,8 @@ test "the policy's options reach both schedulers" with scenarios {
 test "explore prints the shortest history of each kind" with scenarios {
   with_tool(() => {
     expect run_command("explore --events 2") == differing(two_events_report)
-    expect run_command("explore --events 1") == CommandResult {
-      stdout: "Explored 4 histories of up to 1 event. The restart times differ in 0.\n",
+    expect run_command("--warning 1m explore --events 1") == CommandResult {
+      stdout: "Explored 6 histories of up to 1 event. The restart times differ in 0.\n",
     }
   })
 }
@@ -82,10 +82,10 @@ test "and work that's lost in a freeze, when the snooze is short" with scenarios
 
 test "--updates limits the updates in a history" with scenarios {
   with_tool(() => {
-    // One of 4 arrivals, alone or followed by one of 6 events.
+    // One of 6 arrivals, alone or followed by one of 6 events.
     one = run_command("explore --events 2 --updates 1")
     expect one.stdout.ends_with(
-      "Explored 28 histories of up to 2 events. The restart times differ in 6.\n"
+      "Explored 42 histories of up to 2 events. The restart times differ in 12.\n"
     )
     expect one.exit_code == 1
 
@@ -99,8 +99,9 @@ test "--updates limits the updates in a history" with scenarios {
 test "the policy's options reach explore" with scenarios {
   with_tool(() => {
     result = run_command("--warning 6m --snooze 20m --max-snoozes 3 explore --events 2")
-    expect result.stdout.starts_with(
-      "install KB1 due 1h6m; sleep 6m\n"
+    expect result.stdout.starts_with("install KB1 due 2m; build 20m\n")
+    expect result.stdout.contains(
+      "\ninstall KB1 due 1h6m; sleep 6m\n"
         + "  older        restarts at 6m   cuts the warning short\n"
         + "  replacement  restarts at 12m\n"
     )
@@ -115,8 +116,11 @@ test "--all prints every difference, and each one replays the same way" with sce
     printed = blocks[..blocks.size - 1]
     expect blocks[printed.size].ends_with("The restart times differ in {printed.size}.\n")
 
-    // Either install, and then either sleep, the freeze, or either superseding download.
-    expect printed.size == 2 * (2 + 1 + 2)
+    // An install that leaves room for a warning differs if it's followed by either sleep, the
+    // freeze or a superseding download. Any arrival differs if one of the 2 installs that leave
+    // none follows. That install differs alone, and before any of 16 other events but a restart or
+    // 2 successors.
+    expect printed.size == 2 * (2 + 1 + 3) + 6 * 2 + 1 + (16 - 1 - 2)
     for block in printed {
       (events, some(verdicts)) = block.cut('\n') else panic("a block has three lines")
       replayed = run_command("--snooze 1h replay", input: events)

@@ -31,7 +31,7 @@ expect_exit 1 "$PROGRAM" explore
 expect_text out 'LOSES WORK UNEXPECTEDLY, cuts the warning short'
 expect_text out 'LOSES WORK UNEXPECTEDLY, restarts in a freeze'
 expect_text out 'LOSES WORK UNEXPECTEDLY, breaks a snooze'
-expect_text out 'Explored 7,490 histories of up to 4 events. The restart times differ in 2,860.'
+expect_text out 'Explored 15,552 histories of up to 4 events. The restart times differ in 7,579.'
 
 # In no history that differs does the replacement do any harm but miss a deadline.
 expect_exit 1 "$PROGRAM" --max-snoozes 1 explore --all

@@ -1,16 +1,26 @@
+install KB1 due 5m; build 2h
+  older        restarts at 5m   LOSES WORK UNEXPECTEDLY, cuts the warning short
+  replacement  restarts at 15m  misses a deadline
+  1 history of this kind
+
+install KB1 due 5m
+  older        restarts at 5m   cuts the warning short
+  replacement  restarts at 15m  misses a deadline
+  20 histories of this kind
+
 install KB1 due 4h15m; sleep 15m
   older        restarts at 15m  cuts the warning short
   replacement  restarts at 30m
   2 histories of this kind
 
-install KB1 due 4h15m; sleep 4h15m
-  older        restarts at 4h15m  cuts the warning short
-  replacement  restarts at 4h30m  misses a deadline
-  1 history of this kind
-
 install KB1 due 1h15m; sleep 4h15m
   older        restarts at 4h15m  cuts the warning short, misses a deadline
   replacement  restarts at 4h30m  misses a deadline
+  3 histories of this kind
+
+install KB1 due 5m; freeze 2h
+  older        restarts at 5m  cuts the warning short, restarts in a freeze
+  replacement  restarts at 2h  misses a deadline
   1 history of this kind
 
 install KB1 due 4h15m; freeze 2h
@@ -26,6 +36,11 @@ install KB1 due 1h15m; freeze 2h
 install KB1 due 4h15m; download KB2 due 4h15m replaces KB1
   older        never restarts   misses a deadline
   replacement  restarts at 15m
-  4 histories of this kind
+  6 histories of this kind
 
-Explored 60 histories of up to 2 events. The restart times differ in 10.
+install KB1 due 5m; download KB2 due 4h15m replaces KB1
+  older        never restarts   misses a deadline
+  replacement  restarts at 15m  misses a deadline
+  3 histories of this kind
+
+Explored 114 histories of up to 2 events. The restart times differ in 38.
