@@ -89,10 +89,10 @@ that each example which it keeps does differ, and that the counts of its kinds a
 That `explore` gives it every history, and prints what it found, is only tested.
 
 **Checked on every call** to the Go register, since nothing is proved about Go. After a download, an
-install, a snooze or a restart, every entry's name, deadlines, stage and snoozes have to be exactly
-what that change calls for. Otherwise the command stops and exits with 3. So what's proved above
-about deadlines, snoozes and clearing rests on these checks, and that a run finishes is only tested.
-The checks don't see the register's `Superseded` mark, which only the older scheduler reads.
+install, a snooze or a restart, every entry's name, deadlines, stage, snoozes and `Superseded` mark
+have to be exactly what that change calls for. Otherwise the command stops and exits with 3. So
+what's proved above about deadlines, snoozes and clearing rests on these checks, and that a run
+finishes is only tested.
 
 **Only tested,** besides those: when the older scheduler restarts, that the replacement doesn't put
 a warning off for longer than it needs to, the options, the exit codes, and reading and printing.

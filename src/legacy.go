@@ -62,10 +62,11 @@ func (r *Register) pending() []Update {
 	updates := make([]Update, len(entries))
 	for i, entry := range entries {
 		update := Update{
-			Name:        entry.Name,
-			Deadline:    toMinutes(entry.Deadline),
-			IsInstalled: entry.Installed(),
-			Snoozes:     entry.Snoozes,
+			Name:         entry.Name,
+			Deadline:     toMinutes(entry.Deadline),
+			IsInstalled:  entry.Installed(),
+			IsSuperseded: entry.Superseded,
+			Snoozes:      entry.Snoozes,
 		}
 		for _, deadline := range entry.EarlierDeadlines {
 			update.EarlierDeadlines = append(update.EarlierDeadlines, toMinutes(deadline))

@@ -6,8 +6,17 @@ test "the register's entries cross with every field" {
   _ = register.install("A", 0)
   _ = register.record_snooze(0)
   b = Update { name: "B", deadline: 90, earlier_deadlines: [60] }
-  expect register.download("B", 90, "A")
-    == [Update { name: "A", deadline: 60, is_installed: true, snoozes: 1, snoozed_at: 0 }, b]
+  expect register.download("B", 90, "A") == [
+    Update {
+      name: "A",
+      deadline: 60,
+      is_installed: true,
+      is_superseded: true,
+      snoozes: 1,
+      snoozed_at: 0,
+    },
+    b,
+  ]
   expect register.record_restart() == [b]
 }
 

@@ -69,19 +69,39 @@ pub fn Register.download(edit self, name: Str, deadline: Int, replaces: Str?) {
     fail BrokenRegister.bad_download
   }
 
+  // The same deadlines bind the installed updates as before.
+  prove every kept in after {
+    if kept.is_installed {
+      @pending.any(update => update.is_installed and update.due() == kept.due())
+    }
+  }
+
+  prove every update in @pending {
+    if update.is_installed {
+      after.any(kept => kept.is_installed and kept.due() == update.due())
+    }
+  }
+
   @pending = after
 }
 
 fn Register.has(self, name: Str) -> Bool { @pending.any(update => update.name == name) }
 
-// The new update inherits its original's deadlines, and withdraws it unless it's installed.
+// The new update inherits its original's deadlines. That's marked if it's installed, and else
+// withdrawn.
 fn with_download(before: [Update], name: Str, deadline: Int, replaces: Str?) -> List<Update> {
   var added = Update { name, deadline }
   if before.first_where(update => replaces == update.name) is some(original) {
     added.earlier_deadlines = original.earlier_deadlines + [original.deadline]
   }
 
-  var after = before.filter(update => update.is_installed or replaces != update.name)
+  var after = before
+    .filter(update => update.is_installed or replaces != update.name)
+    .map(update => Update {
+      ..copy update,
+      is_superseded: update.is_superseded or replaces == update.name,
+    })
+
   after.push(added)
   after
 }

@@ -1,6 +1,7 @@
 import ./legacy { Legacy }
 
 const snoozed_a = Update { name: "A", deadline: 60, is_installed: true, snoozes: 1, snoozed_at: 5 }
+const superseded_a = Update { ..snoozed_a, is_superseded: true }
 const plain_b = Update { name: "B", deadline: 600 }
 const b_after_a = Update { ..plain_b, earlier_deadlines: [60] }
 
@@ -32,7 +33,7 @@ test "a superseding update may bring the deadline forward, once it's installed" 
 test "a restart leaves an update that's only downloaded" {
   var register = with_snoozed_a()
   register.download("B", 600, "A")
-  expect register.record_restart() == [snoozed_a] and register.pending == [b_after_a]
+  expect register.record_restart() == [superseded_a] and register.pending == [b_after_a]
   expect snoozes_used(register.pending) == 0 and restart_deadline(register.pending) is none
 }
 
@@ -48,10 +49,10 @@ test "a download that resets the count or extends a deadline is caught" {
   var register = with_snoozed_a()
   Legacy.download.answer_next(
     each(
-      [Update { ..snoozed_a, snoozes: 0 }, b_after_a],
-      [Update { ..snoozed_a, deadline: 600 }, b_after_a],
-      [snoozed_a, plain_b],
-      [snoozed_a],
+      [Update { ..superseded_a, snoozes: 0 }, b_after_a],
+      [Update { ..superseded_a, deadline: 600 }, b_after_a],
+      [superseded_a, plain_b],
+      [superseded_a],
       [],
     )
   )
@@ -65,8 +66,8 @@ test "an install that forgets the original is caught" {
   Legacy.install.answer_next(
     each(
       [Update { ..b_after_a, is_installed: true }],
-      [snoozed_a, Update { ..plain_b, is_installed: true }],
-      [snoozed_a, b_after_a],
+      [superseded_a, Update { ..plain_b, is_installed: true }],
+      [superseded_a, b_after_a],
     )
   )
   expect register.install("B", 10) fails :bad_install
@@ -142,6 +143,7 @@ type Slip =
   | earlier_deadline
   | wrong_inheritance
   | wrong_stage
+  | wrong_mark
   | wrong_count
   | wrong_snooze_time
 
@@ -161,6 +163,7 @@ fn with_slip(right: [Update], at: Int, slip: Slip) -> List<Update> {
       []
     }
     :wrong_stage => wrong[at].is_installed = not entry.is_installed
+    :wrong_mark => wrong[at].is_superseded = not entry.is_superseded
     :wrong_count => wrong[at].snoozes = if entry.snoozes == 0 { 1 } else { 0 }
     :wrong_snooze_time => wrong[at].snoozed_at = if entry.snoozed_at is none { 1 } else { none }
   }

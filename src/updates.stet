@@ -5,6 +5,7 @@ pub data Update {
   deadline: Int,
   earlier_deadlines: List<Int> = [],  // those of the updates that it superseded
   is_installed: Bool = false,
+  is_superseded: Bool = false,  // only the older scheduler reads this
   snoozes: Size = 0,
   snoozed_at: Int? = none,  // the latest snooze
 }
