@@ -74,6 +74,9 @@ snoozes from the events and the responses alone, and `desktop.play` is proved to
 - Every installed update gets its restart. It waits past its deadline only until a freeze ends, or
   for one warning after it was installed or the desktop woke.
 
+It's also proved of each single decision that the replacement only puts a warning off for a snooze
+or a freeze, and no longer than that calls for.
+
 **Proved** under either scheduler, in the same runs:
 - An update that supersedes a pending one is due by the earlier of their deadlines, however long the
   chain. That's the deadline meant above, and the one that both schedulers are judged by.
@@ -94,8 +97,8 @@ have to be exactly what that change calls for. Otherwise the command stops and e
 what's proved above about deadlines, snoozes and clearing rests on these checks, and that a run
 finishes is only tested.
 
-**Only tested,** besides those: when the older scheduler restarts, that the replacement doesn't put
-a warning off for longer than it needs to, the options, the exit codes, and reading and printing.
+**Only tested,** besides those: when the older scheduler restarts, that the replacement acts at
+once on a new install, the options, the exit codes, and reading and printing.
 - Both schedulers' restarts, lost work and harms are compared with a minute-by-minute model. That's
   done on generated histories, on every explored one of up to four events under a small policy, and
   on every three steps, from a list of 13, that follow the last snooze.

@@ -39,10 +39,25 @@ pub fn decide(policy: Policy, pending: [Update], situation: Situation) -> Action
     }
   }
 
+  // A warning is only put off for a snooze, or for a freeze that would outlast it.
+  claim if result is :wait(until) {
+    until + policy.warning <= situation.frozen_until
+      or last_snooze(pending) is some(snoozed_at) and until <= snoozed_at + policy.snooze
+  }
+
   // A warning lasts no longer than it has to.
   claim if result is :warn(until) {
     situation.now < until
-      and until == max(warning_start(situation) + policy.warning, situation.frozen_until)
+      and (until == (situation.warned_since else situation.now) + policy.warning
+        or until == situation.awake_since + policy.warning
+        or until == situation.frozen_until)
+  }
+
+  // Nor does it show an earlier time than the restart's.
+  claim if result is :warn(until) {
+    until >= (situation.warned_since else situation.now) + policy.warning
+      and until >= situation.awake_since + policy.warning
+      and until >= situation.frozen_until
   }
 
   deadline = restart_deadline(pending) else return :idle
