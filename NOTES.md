@@ -7,11 +7,13 @@ SPEC.md leaves these open. Each has the answer that the program gives today.
   than cut a warning short or restart in a freeze, and the report shows the missed deadline.
 - **Does a warning resume after sleep, or start again?** It starts again, since a minute left over
   from yesterday is no warning. So a developer who keeps closing the lid can keep putting a restart
-  off. The bank may want a limit on that.
+  off: `work 14m; sleep 1m`, repeated, does so for as long as it goes on. The bank may want a limit
+  on that, or the minutes awake to add up across sleeps.
 - **Whose register does the command keep?** The Go module's. Both schedulers read it, and only the
   decision is replaced.
 - **Does the original deadline still bind once a restart has cleared the original?** Yes, if its
-  successor had already arrived. A successor that arrives after that restart has only its own.
+  successor had already arrived. So one that's installed after that deadline can't be snoozed, and
+  is reported as missing it. A successor that arrives after that restart has only its own.
 - **Should a running build hold a restart back?** No. Neither scheduler sees builds. A developer
   protects one by snoozing, and the report says what a restart cost.
 

@@ -22,6 +22,8 @@ That tries 15,552 histories of up to four events, and prints the shortest differ
 
 `--all` prints every difference. `--events N` and `--updates N` widen the search from four events
 and two updates. Each extra event takes about ten times as long, so six take a minute or two.
+A history in which the older scheduler grants too many snoozes needs six events, or four with
+`--max-snoozes 1`.
 
 `replay` shows one history step by step, from a file or standard input:
 
@@ -32,11 +34,12 @@ Both commands take the policy, which is `--warning 15m --snooze 2h --max-snoozes
     tmp/main --max-snoozes 1 explore --all
 
 The exit code is 0 if the restart times agree, 1 if any differ, 2 for bad input, and 3 if the Go
-module fails a check or output is lost.
+module fails a check or a report can't be written.
 
 ## Histories
 Separate events with lines or semicolons. `#` begins a comment. A length looks like `15m`, `2h15m`
-or `3d`, and printed times count from the start of the history.
+or `3d`, and printed times count from the start of the history. Histories are meant to be short: the
+time to replay a chain of superseding updates with no restart grows as the cube of its length.
 
 | Event | What happens |
 |-|-|
@@ -84,6 +87,7 @@ or a freeze, and no longer than that calls for.
   that's only downloaded stays pending until it's installed or superseded.
 - Events are recorded at their right times. A restart counts as forced unless the developer asked
   for it, and its record has the history's own warning, sleep, freeze, snoozes and deadline.
+- The scheduler is asked to decide after each download, install and granted snooze, before the next.
 - A run is charged with each harm exactly when its record shows that harm. How many minutes of work
   a restart lost is only tested.
 
@@ -99,6 +103,11 @@ finishes is only tested.
 
 **Only tested,** besides those: when the older scheduler restarts, that the replacement acts at
 once on a new install, the options, the exit codes, and reading and printing.
+- A first restart that the older scheduler forces sooner than the replacement, after the same
+  answers to snoozes, is always charged with a surprise.
+- Under any policy, `explore` has a history that loses work to each of sleep, a near deadline, a
+  freeze and, if snoozes are allowed, a superseded snooze. Each is within four events, except that
+  sleep needs five if the warning is 1m.
 - Both schedulers' restarts, lost work and harms are compared with a minute-by-minute model. That's
   done on generated histories, on every explored one of up to four events under a small policy, and
   on every three steps, from a list of 13, that follow the last snooze.
