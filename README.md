@@ -16,7 +16,7 @@ It needs Go 1.23 or later and a C compiler to build. Keep `tmp/main.foreign` bes
 That tries 15,552 histories of up to four events, and prints the shortest difference of each kind:
 
     install KB1 due 4h15m; build 2h; snooze; install KB2 due 4h15m replaces KB1
-      older        restarts at 15m    LOSES WORK UNEXPECTEDLY, breaks a snooze
+      older        restarts at 15m (loses 15m)  LOSES WORK UNEXPECTEDLY, breaks a snooze
       replacement  restarts at 2h15m
       12 histories of this kind
 

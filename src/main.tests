@@ -14,6 +14,7 @@ const superseded = """
 const superseded_report: [u8] = embed "golden/superseded.txt"
 const dropped_report: [u8] = embed "golden/dropped.txt"
 const slept_report: [u8] = embed "golden/slept.txt"
+const losses_report: [u8] = embed "golden/losses.txt"
 const two_events_report: [u8] = embed "golden/two_events.txt"
 
 fn with_tool(scene: fn()) {
@@ -44,6 +45,14 @@ test "replay says how short the warning was, and how little work was lost" with 
   })
 }
 
+test "a verdict shows the work that each restart lost, forced or not" with scenarios {
+  input = "build 20m; install A due 7d; work 1h; build 2h; work 30m; restart"
+  with_tool(() => {
+    expect run_command("replay", input: input)
+      == CommandResult { stdout: losses_report.utf8_lossy() }
+  })
+}
+
 test "the policy's options reach both schedulers" with scenarios {
   input = "install A due 1d; snooze; work 1h; snooze"
   with_tool(() => {
@@ -68,7 +77,7 @@ test "explore finds work that's lost to a near deadline" with scenarios {
   with_tool(() => {
     expect run_command("explore --events 2").stdout.starts_with(
       "install KB1 due 5m; build 2h\n"
-        + "  older        restarts at 5m   LOSES WORK UNEXPECTEDLY, cuts the warning short\n"
+        + "  older        restarts at 5m (loses 5m)    LOSES WORK UNEXPECTEDLY, cuts the warning short\n"
     )
   })
 }

@@ -25,7 +25,7 @@ pub fn totals(found: Survey, max_events: Int) -> Text {
 
 fn count(histories: Int) -> Text { histories.with_noun("history", "histories") }
 
-// A line for each scheduler, with its restart times and the harm that it did.
+// A line for each scheduler, with its restart times, the work that they lost and the harm done.
 pub fn verdicts(compared: Comparison) -> Text {
   rows = [
     verdict("  older", compared.policy, compared.older),
@@ -35,7 +35,7 @@ pub fn verdicts(compared: Comparison) -> Text {
 }
 
 fn verdict(label: Str, policy: Policy, run: Run) -> List<Text> {
-  times = run.restart_times().map(time => span.show(time)).join(", ")
+  times = run.restarts.map(time_and_loss).join(", ")
   var row: List<Text> = [
     label,
     if times.is_empty() { "never restarts" } else { "restarts at {times}" },
@@ -43,6 +43,11 @@ fn verdict(label: Str, policy: Policy, run: Run) -> List<Text> {
   done = harms_in(policy, run)
   if not done.is_empty() { row.push(done.map(harm => harm.words).join(", ")) }
   row
+}
+
+fn time_and_loss(restart: Restart) -> Text {
+  time = span.show(restart.situation.now)
+  if restart.lost_work > 0 { "{time} (loses {span.show(restart.lost_work)})" } else { time }
 }
 
 // Rows are ordered by how many events have begun, and then by the time.

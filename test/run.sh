@@ -20,8 +20,8 @@ expect_text() {
 
 echo 'build 2h; install A due 4h; work 5m; sleep 8h' > overnight
 expect_exit 1 "$PROGRAM" replay overnight
-expect_text out 'older        restarts at 8h5m   LOSES WORK UNEXPECTEDLY'
-expect_text out 'replacement  restarts at 8h20m'
+expect_text out 'older        restarts at 8h5m (loses 5m)    LOSES WORK UNEXPECTEDLY'
+expect_text out 'replacement  restarts at 8h20m (loses 20m)'
 
 echo 'install A due 4h; snooze' > ordinary
 expect_exit 0 "$PROGRAM" replay < ordinary

@@ -10,5 +10,5 @@
 1h20m                                                                       RESTARTS (warned 15m), clears A, loses 16m of work
 
 The restart times differ.
-  older        restarts at 0m, 1h5m   LOSES WORK UNEXPECTEDLY, cuts the warning short
-  replacement  restarts at 0m, 1h20m
+  older        restarts at 0m, 1h5m (loses 1m)    LOSES WORK UNEXPECTEDLY, cuts the warning short
+  replacement  restarts at 0m, 1h20m (loses 16m)

@@ -11,5 +11,5 @@
 2h15m                                                                                      RESTARTS (warned 15m), clears A B
 
 The restart times differ.
-  older        restarts at 45m    LOSES WORK UNEXPECTEDLY, breaks a snooze
+  older        restarts at 45m (loses 45m)  LOSES WORK UNEXPECTEDLY, breaks a snooze
   replacement  restarts at 2h15m

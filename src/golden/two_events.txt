@@ -1,6 +1,6 @@
 install KB1 due 5m; build 2h
-  older        restarts at 5m   LOSES WORK UNEXPECTEDLY, cuts the warning short
-  replacement  restarts at 15m  misses a deadline
+  older        restarts at 5m (loses 5m)    LOSES WORK UNEXPECTEDLY, cuts the warning short
+  replacement  restarts at 15m (loses 15m)  misses a deadline
   1 history of this kind
 
 install KB1 due 5m
