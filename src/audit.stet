@@ -171,7 +171,7 @@ spec fn Books.allows(self, policy: Policy, at: Int, response: Response) -> Bool 
   match response {
     :decided(:idle) => @deadline is none
     :decided(:wait(until)) => @allows_wait(policy, until)
-    :decided(:warn(_)) => not @is_snoozed(policy, at)
+    :decided(:hold(_) | :warn(_)) => not @is_snoozed(policy, at)
     :decided(:restart) => false
     :snooze_granted => @allows_snooze(policy, at)
     :snooze_refused => not @allows_snooze(policy, at)

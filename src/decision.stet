@@ -1,5 +1,5 @@
 // The replacement for the Go scheduler's decision to wait, warn or restart. It reads the same
-// register, but counts superseded updates too, and knows about sleep and change freezes.
+// register, but counts superseded updates too, and knows about sleep, change freezes and builds.
 
 import ./policy { Action, Policy }
 import ./updates { Update, last_snooze, restart_deadline, snoozes_used }
@@ -10,6 +10,8 @@ pub data Situation {
   awake_since: Int = 0,
   frozen_until: Int = 0,      // the end of the latest change freeze
   warned_since: Int? = none,  // when the warning that's on the screen appeared
+  is_building: Bool = false,  // a build is running, though not how long it needs
+  minutes_held: Int = 0,      // how much of the coming restart's hold allowance has been used
 }
 
 pub fn decide(policy: Policy, pending: [Update], situation: Situation) -> Action {
@@ -69,6 +71,9 @@ pub fn decide(policy: Policy, pending: [Update], situation: Situation) -> Action
   }
 
   if situation.now < warn_from { return :wait(warn_from) }
+
+  hold_until = min(situation.now + policy.hold - situation.minutes_held, deadline - policy.warning)
+  if situation.is_building and situation.now < hold_until { return :hold(hold_until) }
 
   restart_at = max(warning_start(situation) + policy.warning, situation.frozen_until)
   if situation.now < restart_at { :warn(restart_at) } else { :restart }

@@ -41,3 +41,23 @@ test "a snooze needs a warning, an unused snooze and time before the deadline" {
   expect not may_snooze(Policy { max_snoozes: 1 }, [snoozed, successor], warned)
   expect not may_snooze(Policy {}, [successor], Situation { ..warned, now: 585 })
 }
+
+test "a hold needs a build, some allowance and time before the deadline" {
+  rules = Policy { hold: 60 }
+  building = Situation { now: 15, warned_since: 0, is_building: true }
+  expect decide(rules, [installed], building) == :hold(75)
+  expect decide(rules, [installed], Situation { ..building, minutes_held: 59 }) == :hold(16)
+  expect decide(rules, [installed], Situation { ..building, minutes_held: 60 }) == :restart
+  expect decide(rules, [installed], Situation { ..building, is_building: false }) == :restart
+  expect decide(rules, [successor], Situation { now: 584, is_building: true }) == :hold(585)
+  expect decide(rules, [successor], Situation { now: 585, is_building: true }) == :warn(600)
+  expect action([installed], building) == :restart
+}
+
+test "a snooze or a freeze comes before a hold" {
+  rules = Policy { hold: 60 }
+  building = Situation { now: 20, is_building: true }
+  expect decide(rules, [snoozed], building) == :wait(130)
+  expect decide(rules, [installed], Situation { ..building, frozen_until: 36 }) == :wait(21)
+  expect decide(rules, [installed], Situation { ..building, frozen_until: 35 }) == :hold(80)
+}

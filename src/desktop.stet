@@ -90,7 +90,7 @@ pub fn play(policy: Policy, scheduler: Scheduler, events: [Event]) -> Run {
     desktop.apply(event)
   }
 
-  while desktop.action is :wait(until) | :warn(until) {
+  while desktop.next_decision_at() is some(until) {
     invariant desktop.policy == policy and (desktop.older is none) == (scheduler is :replacement)
     invariant desktop.events.map(timed => timed.event) == events
     invariant desktop.is_settled()
@@ -117,6 +117,7 @@ type Desktop {
   action: Action = :idle,
   minutes_asleep: Int = 0,
   builds: List<Build> = [],
+  builds_end: Int = 0,  // the minutes awake by which they'll all have finished
   events: List<TimedEvent> = [],
   responses: List<TimedResponse> = [],
   restarts: List<Restart> = [],
@@ -181,9 +182,14 @@ fn Desktop.apply(edit self, event: Event) {
     :restart => @restart(is_forced: false)
     :sleep(_) | :freeze(_) => {}
 
-    // These two tell the scheduler nothing new.
+    // The older scheduler never hears of a build.
+    :build(minutes) => {
+      @start_build(minutes)
+      if @older is not none { return }
+    }
+
+    // This tells a scheduler nothing new.
     :work(minutes) => return @work_until(now + minutes)
-    :build(minutes) => return @start_build(minutes)
   }
 
   @consult()
@@ -215,7 +221,7 @@ fn Desktop.work_until(edit self, end: Int) {
   claim if succeeds { @is_settled() and @situation.now == end }
   claim @is_same_event(old self)
 
-  while @action is :wait(until) | :warn(until) and until <= end {
+  while @next_decision_at() is some(until) and until <= end {
     invariant @is_settled()
 
     @advance_to(until)
@@ -225,10 +231,22 @@ fn Desktop.work_until(edit self, end: Int) {
   @advance_to(end)
 }
 
+// When the scheduler has to be asked again, if no event comes first.
+fn Desktop.next_decision_at(self) -> Int? {
+  match @action {
+    :wait(until) | :warn(until) => until
+    :hold(until) => min(until, @builds_end + @minutes_asleep)
+    :idle | :restart => none
+  }
+}
+
+// The desktop is awake until `time`, and the scheduler's answer stands.
 fn Desktop.advance_to(edit self, time: Int) {
   require time >= @situation.now
 
+  if @action is :hold(_) { @situation.minutes_held += time - @situation.now }
   @situation.now = time
+  @situation.is_building = @minutes_awake() < @builds_end
 }
 
 // Asks the scheduler what to do, and does it.
@@ -249,7 +267,9 @@ fn Desktop.consult(edit self) {
 
   match action {
     :idle => {}
-    :wait(until) | :warn(until) => if until <= @situation.now { fail StuckScheduler {} }
+    :wait(until) | :hold(until) | :warn(until) => if until <= @situation.now {
+      fail StuckScheduler {}
+    }
     :restart => fail StuckScheduler {}
   }
 
@@ -286,6 +306,8 @@ fn Desktop.snooze(edit self) {
 fn Desktop.start_build(edit self, minutes: Minutes) {
   started = @minutes_awake()
   @builds.push(Build { started, ends: started + minutes })
+  @builds_end = max(@builds_end, started + minutes)
+  @situation.is_building = true
 }
 
 fn Desktop.restart(edit self, is_forced: Bool) {
@@ -312,6 +334,9 @@ fn Desktop.restart(edit self, is_forced: Bool) {
   @respond(:restarted(restart))
 
   @builds.clear()
+  @builds_end = 0
+  @situation.is_building = false
+  @situation.minutes_held = 0
   @situation.warned_since = none
   @action = :idle
 }

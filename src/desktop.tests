@@ -76,8 +76,50 @@ test "a build only runs while the desktop is awake" {
   expect lost_work("build 1h; work 5m; build 1h; sleep 8h; install A due 1d") == [20 + 15]
 }
 
+// When the replacement restarts, if builds may hold it for an hour.
+fn held(text: Str) -> List<Int> {
+  play(Policy { hold: 60 }, :replacement, history.read(text)).restart_times()
+}
+
+test "a hold lasts until the builds end, the allowance runs out or the deadline is near" {
+  expect held("build 20m; install A due 7d") == [35]
+  expect held("build 40m; build 20m; install A due 7d") == [55]
+  expect held("build 1d; build 1d; install A due 7d") == [75]
+  expect held("build 1d; install A due 16m") == [16]
+  expect held("build 1d; install A due 7d; work 5m; install B due 30m") == [35]
+  expect held("build 1d; install A due 7d; work 5m; install B due 1m") == [20]
+  expect held("download A due 30m; build 1d; install B due 7d replaces A") == [30]
+  expect held("download A due 30m; build 1d; install B due 7d") == [75]
+}
+
+test "a hold takes the warning down, and the next runs in full and can be snoozed" {
+  expect held("install A due 1d; work 14m; build 1m") == [30]
+  expect held("install A due 1d; work 15m; build 1m") == [15]
+  expect held("build 20m; install A due 1d; work 19m; snooze") == [35]
+  expect held("build 20m; install A due 1d; work 20m; snooze") == [155]
+}
+
+test "sleep, a snooze and a freeze use none of the allowance" {
+  expect held("build 1d; install A due 7d; work 10m; sleep 8h") == [480 + 75]
+  expect held("install A due 7d; snooze; build 1d") == [120 + 75]
+  expect held("build 1d; install A due 7d; work 10m; freeze 2h") == [105 + 75]
+}
+
+test "only a restart renews the allowance" {
+  half_used = "build 1d; install A due 7d; work 30m"
+  expect held("{half_used}; {each("install B due 7d", "install B due 7d replaces A")}") == [75]
+  expect held("{half_used}; download B due 7d replaces A; build 1d") == [75]
+  expect held("{half_used}; restart; build 1d; install B due 7d") == [30, 105]
+  expect held("{half_used}; work 45m; build 1d; install B due 7d") == [75, 150]
+}
+
+test "the older scheduler never holds" {
+  events = history.read("build 1h; install A due 1d")
+  expect play(Policy { hold: 60 }, :older, events) == play(Policy {}, :older, events)
+}
+
 test "a Go scheduler that would stop the clock is a failure" {
-  Legacy.decide.answer_next(each(:warn(0), :wait(-1)))
+  Legacy.decide.answer_next(each(:warn(0), :wait(-1), :hold(0)))
   expect run(:older, "install A due 1h") fails StuckScheduler {}
 }
 

@@ -23,6 +23,7 @@ data Options {
   warning: Span = Span { minutes: usual.warning },  // the warning before a forced restart
   snooze: Span = Span { minutes: usual.snooze },    // how long a snooze lasts
   max_snoozes: Count = usual.max_snoozes,           // the snoozes allowed for one restart
+  hold: Span?,                                      // how long builds may hold back one restart
   command: Command,
 }
 
@@ -42,6 +43,7 @@ Options is cli.Cli {
   warning as "--warning TIME",
   snooze as "--snooze TIME",
   max_snoozes as "--max-snoozes N",
+  hold as "--hold TIME",
   command as "COMMAND"
 }
 
@@ -97,6 +99,7 @@ fn run(options: Options) -> Bool {
     warning: options.warning.minutes,
     snooze: options.snooze.minutes,
     max_snoozes: options.max_snoozes,
+    hold: options.hold?.minutes else usual.hold,
   }
 
   match options.command {

@@ -53,6 +53,15 @@ test "a verdict shows the work that each restart lost, forced or not" with scena
   })
 }
 
+test "a hold is shown with its latest end, and again only when that changes" with scenarios {
+  input = "build 20m; install A due 2h; work 10m; build 1d; snooze; sleep 50m; sleep 5m"
+  with_tool(() => {
+    timeline = run_command("--hold 1h replay", input: input).stdout
+    expect timeline.lines().filter_map(line => line.cut_text("holds until ").1)
+      == ["1h at most", "1h45m at most"]
+  })
+}
+
 test "the policy's options reach both schedulers" with scenarios {
   input = "install A due 1d; snooze; work 1h; snooze"
   with_tool(() => {
@@ -144,6 +153,11 @@ test "bad input exits with 2" with scenarios {
     expect run_command("replay", input: "snooze\ninstall A")
       == refusal(`line 2: "install A": no earlier update has that name`)
     expect run_command("--warning 0m replay superseded").exit_code == 2
+    for length in ["0m", "36500d1m", "5"] {
+      refused = run_command("--hold {length} replay", input: "install A due 1d")
+      expect refused.exit_code == 2 and refused.stdout == "" and refused.stderr.contains("--hold")
+    }
+
     expect run_command("--max-snoozes -1 replay superseded").exit_code == 2
     expect run_command("--snooze 36500d explore")
       == refusal("the snoozes and the warning come to more than 36500d")

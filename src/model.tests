@@ -7,7 +7,7 @@ import ./explore { Lengths, Scope, each_history }
 import ./harms { Harm, harms_in }
 import ./history { Arrival, Event }
 import ./policy { Policy }
-import ./samples { Few, SmallPolicy, Step, events_for }
+import ./samples { Few, Short, SmallPolicy, Step, events_for }
 
 data Pending {
   name: Text,
@@ -18,7 +18,7 @@ data Pending {
   snoozes: Int = 0,
 }
 
-data Outcome { at: Int, is_forced: Bool, cleared: List<Text>, lost_work: Int }
+data Outcome { at: Int, is_forced: Bool, cleared: List<Text>, lost_work: Int, held_for: Int }
 data RunningBuild { done: Int, needed: Int }
 
 data Model {
@@ -31,6 +31,7 @@ data Model {
   promise_left: Int = 0,  // the snooze, and the warning that follows it
   freeze_left: Int = 0,
   warned_for: Int = 0,
+  held_for: Int = 0,
   countdown: Int? = none,  // how long the older scheduler has been warning, asleep or not
   builds: List<RunningBuild> = [],
   restarts: List<Outcome> = [],
@@ -58,9 +59,21 @@ fn Model.snoozes_remembered(self) -> Int {
   @pending.filter(update => @heeds(update)).map(update => update.snoozes).max() else 0
 }
 
+fn Model.would_warn(self) -> Bool {
+  @needs_restart() and @freeze_left <= @policy.warning and (@snooze_left == 0 or @is_last_chance())
+}
+
+fn Model.is_holding(self) -> Bool {
+  @scheduler is :replacement
+    and @would_warn()
+    and not @builds.is_empty()
+    and @held_for < @policy.hold
+    and not @is_last_chance()
+}
+
 fn Model.is_warning(self) -> Bool {
   if @scheduler is :older { return @countdown is not none }
-  @needs_restart() and @freeze_left <= @policy.warning and (@snooze_left == 0 or @is_last_chance())
+  @would_warn() and not @is_holding()
 }
 
 // The older scheduler looks at the clock whenever the desktop is awake.
@@ -91,18 +104,21 @@ fn Model.judge_restart(edit self, is_forced: Bool) {
 fn Model.restart(edit self, is_forced: Bool) {
   @judge_restart(is_forced)
   cleared = @pending.filter(update => update.is_installed).map(update => update.name)
-  @restarts.push(Outcome { at: @now, is_forced, cleared, lost_work: @builds.sum(b => b.done) })
+  lost_work = @builds.sum(build => build.done)
+  @restarts.push(Outcome { at: @now, is_forced, cleared, lost_work, held_for: @held_for })
   @pending.retain(update => not update.is_installed)
   @builds.clear()
   @snoozes = 0
   @snooze_left = 0
   @promise_left = 0
   @warned_for = 0
+  @held_for = 0
   @countdown = none
 }
 
 fn Model.pass_minute(edit self, is_awake: Bool) {
   @warned_for = if is_awake and @is_warning() { @warned_for + 1 } else { 0 }
+  if is_awake and @is_holding() { @held_for += 1 }
   @now += 1
   if @snooze_left > 0 { @snooze_left -= 1 }
   if @promise_left > 0 { @promise_left -= 1 }
@@ -187,6 +203,7 @@ fn expect_one_as_modeled(rules: Policy, scheduler: Scheduler, events: [Event]) {
     is_forced: restart.is_forced,
     cleared: restart.cleared.map(update => update.name),
     lost_work: restart.lost_work,
+    held_for: restart.situation.minutes_held,
   })
 
   expect outcomes == model.restarts
@@ -252,6 +269,41 @@ test "and in any three steps that follow the last snooze" {
     for second in choices {
       for third in choices {
         expect_as_modeled(small.policy(), events_for(snoozing(2, small) + [first, second, third]))
+      }
+    }
+  }
+}
+
+test "and when builds may hold" (small: SmallPolicy, hold: Short, steps: List<Step>) {
+  holding: List<Step> = [:build(12), :arrive(12, true)]
+  expect_as_modeled(small.policy(hold), events_for(steps))
+  expect_as_modeled(small.policy(hold), events_for(holding + steps))
+}
+
+test "and in any three steps that follow a minute of holding" {
+  set_time_limit(120s)
+  rules = Policy { warning: 2, snooze: 5, max_snoozes: 1, hold: 4 }
+  holding: List<Step> = [:build(3), :arrive(5, true), :work(1)]
+  choices: List<Step> = [
+    :arrive(2, true),
+    :supersede(0, 12, true),
+    :supersede(0, 1, false),
+    :snooze,
+    :restart,
+    :work(1),
+    :work(2),
+    :work(3),
+    :sleep(6),
+    :freeze(2),
+    :freeze(4),
+    :build(1),
+    :build(12),
+  ]
+
+  for first in choices {
+    for second in choices {
+      for third in choices {
+        expect_as_modeled(rules, events_for(holding + [first, second, third]))
       }
     }
   }

@@ -88,6 +88,7 @@ fn response_words(response: Response) -> Text {
   match response {
     :decided(:idle) => "drops the restart"
     :decided(:wait(until)) => "waits until {span.show(until)}"
+    :decided(:hold(until)) => "holds until {span.show(until)} at most"
     :decided(:warn(until)) => "warns until {span.show(until)}"
     :decided(:restart) => panic("a restart is recorded as :restarted")
     :snooze_granted => "grants it"

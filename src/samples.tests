@@ -2,15 +2,15 @@
 // often land on the very minute that something falls due.
 
 import ./history { Arrival, Event }
-import ./policy { Policy }
+import ./policy { Allowance, Policy }
 
 pub type Short = Int where 1 <= it <= 12
 pub type Few = Int where 0 <= it <= 3
 
 pub data SmallPolicy { warning: Short, snooze: Short, max_snoozes: Few }
 
-pub fn SmallPolicy.policy(self) -> Policy {
-  Policy { warning: @warning, snooze: @snooze, max_snoozes: @max_snoozes }
+pub fn SmallPolicy.policy(self, hold: Allowance = 0) -> Policy {
+  Policy { warning: @warning, snooze: @snooze, max_snoozes: @max_snoozes, hold }
 }
 
 // A `Few` picks among the updates that the step could apply to.
