@@ -19,7 +19,8 @@ pub data Restart {
   is_forced: Bool,
   situation: Situation,
   cleared: List<Update>,
-  lost_work: Int,  // the minutes that unfinished builds had run for
+  lost_work: Int,          // the minutes that unfinished builds had run for
+  kills_held_build: Bool,  // one of them had run during a minute of holding
 }
 
 pub type Response = decided(Action) | snooze_granted | snooze_refused | restarted(Restart)
@@ -117,7 +118,8 @@ type Desktop {
   action: Action = :idle,
   minutes_asleep: Int = 0,
   builds: List<Build> = [],
-  builds_end: Int = 0,  // the minutes awake by which they'll all have finished
+  builds_end: Int = 0,       // the minutes awake by which they'll all have finished
+  held_builds_end: Int = 0,  // the same, for those that have run during a minute of holding
   events: List<TimedEvent> = [],
   responses: List<TimedResponse> = [],
   restarts: List<Restart> = [],
@@ -244,7 +246,11 @@ fn Desktop.next_decision_at(self) -> Int? {
 fn Desktop.advance_to(edit self, time: Int) {
   require time >= @situation.now
 
-  if @action is :hold(_) { @situation.minutes_held += time - @situation.now }
+  if @action is :hold(_) and time > @situation.now {
+    @situation.minutes_held += time - @situation.now
+    @held_builds_end = @builds_end
+  }
+
   @situation.now = time
   @situation.is_building = @minutes_awake() < @builds_end
 }
@@ -328,13 +334,15 @@ fn Desktop.restart(edit self, is_forced: Bool) {
 
   awake = @minutes_awake()
   lost_work = @builds.filter(build => awake < build.ends).sum(build => awake - build.started)
+  kills_held_build = awake < @held_builds_end
   cleared = @register.record_restart()
-  restart = Restart { is_forced, situation: @situation, cleared, lost_work }
+  restart = Restart { is_forced, situation: @situation, cleared, lost_work, kills_held_build }
   @restarts.push(restart)
   @respond(:restarted(restart))
 
   @builds.clear()
   @builds_end = 0
+  @held_builds_end = 0
   @situation.is_building = false
   @situation.minutes_held = 0
   @situation.warned_since = none

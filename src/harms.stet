@@ -4,17 +4,19 @@ import ./desktop { Restart, Run }
 import ./policy { Policy }
 import ./updates { last_snooze, restart_deadline, snoozes_used }
 
-// The worst comes first. The developer suffers the first four, and the bank the rest.
-pub table Harm    | words: Str {
-  lost_work       | "LOSES WORK UNEXPECTEDLY"
-  short_warning   | "cuts the warning short"
-  in_freeze       | "restarts in a freeze"
-  broken_snooze   | "breaks a snooze"
-  extra_snooze    | "grants too many snoozes"
-  missed_deadline | "misses a deadline"
+// The worst comes first. The developer suffers the first six, and the bank the rest.
+pub table Harm      | words: Str {
+  lost_work         | "LOSES WORK UNEXPECTEDLY"
+  short_warning     | "cuts the warning short"
+  in_freeze         | "restarts in a freeze"
+  broken_snooze     | "breaks a snooze"
+  ignored_build     | "ignores a build"
+  killed_held_build | "kills a held build"
+  extra_snooze      | "grants too many snoozes"
+  missed_deadline   | "misses a deadline"
 }
 
-// The next three say what NOTES.md means by a surprise. They're kept apart from the code below, so
+// The next four say what NOTES.md means by a surprise. They're kept apart from the code below, so
 // that one slip can't change both.
 
 spec fn was_warned_in_full(policy: Policy, restart: Restart) -> Bool {
@@ -38,6 +40,16 @@ spec fn was_snoozed(policy: Policy, restart: Restart) -> Bool {
     and restart.cleared.all(update => not update.is_installed or now < update.due())
 }
 
+// A build was running, there was allowance left, and no deadline was within a warning.
+spec fn could_have_held(policy: Policy, restart: Restart) -> Bool {
+  restart.situation.is_building
+    and policy.hold - restart.situation.minutes_held >= 1
+    and restart.cleared.any(update => update.is_installed)
+    and every update in restart.cleared {
+      if update.is_installed { update.due() - restart.situation.now > policy.warning }
+    }
+}
+
 pub fn harms_in(policy: Policy, run: Run) -> List<Harm> {
   // **Each harm is reported exactly when the run's record shows it.**
   claim result.has(:lost_work) == any restart in run.restarts {
@@ -45,7 +57,8 @@ pub fn harms_in(policy: Policy, run: Run) -> List<Harm> {
       and restart.lost_work >= 1
       and (not was_warned_in_full(policy, restart)
         or was_frozen(restart)
-        or was_snoozed(policy, restart))
+        or was_snoozed(policy, restart)
+        or could_have_held(policy, restart))
   }
 
   claim result.has(:short_warning)
@@ -54,6 +67,10 @@ pub fn harms_in(policy: Policy, run: Run) -> List<Harm> {
     == run.restarts.any(restart => restart.is_forced and was_frozen(restart))
   claim result.has(:broken_snooze)
     == run.restarts.any(restart => restart.is_forced and was_snoozed(policy, restart))
+  claim result.has(:ignored_build)
+    == run.restarts.any(restart => restart.is_forced and could_have_held(policy, restart))
+  claim result.has(:killed_held_build)
+    == run.restarts.any(restart => restart.is_forced and restart.kills_held_build)
 
   claim result.has(:extra_snooze)
     == (run.left_pending.any(update => update.snoozes > policy.max_snoozes)
@@ -79,10 +96,13 @@ fn restart_does(policy: Policy, restart: Restart, harm: Harm) -> Bool {
     :lost_work => restart.lost_work > 0
       and (is_short_warning(policy, restart)
         or is_in_freeze(restart)
-        or breaks_snooze(policy, restart))
+        or breaks_snooze(policy, restart)
+        or ignores_build(policy, restart))
     :short_warning => is_short_warning(policy, restart)
     :in_freeze => is_in_freeze(restart)
     :broken_snooze => breaks_snooze(policy, restart)
+    :ignored_build => ignores_build(policy, restart)
+    :killed_held_build => restart.is_forced and restart.kills_held_build
     :extra_snooze => snoozes_used(restart.cleared) > policy.max_snoozes
     :missed_deadline =>
       restart_deadline(restart.cleared) is some(deadline) and restart.situation.now > deadline
@@ -93,6 +113,7 @@ fn restart_does(policy: Policy, restart: Restart, harm: Harm) -> Bool {
 fn ending_does(policy: Policy, run: Run, harm: Harm) -> Bool {
   match harm {
     :lost_work | :short_warning | :in_freeze | :broken_snooze => false
+    :ignored_build | :killed_held_build => false
     :extra_snooze => snoozes_used(run.left_pending) > policy.max_snoozes
     :missed_deadline => run.left_pending.any(update => update.is_installed)
   }
@@ -119,4 +140,13 @@ fn breaks_snooze(policy: Policy, restart: Restart) -> Bool {
     and last_snooze(restart.cleared) is some(snoozed_at)
     and restart_deadline(restart.cleared) is some(deadline)
     and restart.situation.now < min(snoozed_at + policy.snooze + policy.warning, deadline)
+}
+
+// The policy called for a hold instead.
+fn ignores_build(policy: Policy, restart: Restart) -> Bool {
+  restart.is_forced
+    and restart.situation.is_building
+    and restart.situation.minutes_held < policy.hold
+    and restart_deadline(restart.cleared) is some(deadline)
+    and restart.situation.now + policy.warning < deadline
 }

@@ -1,13 +1,13 @@
 import ./explore { Lengths, Scope, each_history }
 import ./history { Event }
-import ./samples { SmallPolicy, Step, events_for }
+import ./samples { Short, SmallPolicy, Step, events_for }
 
 // The harms of the older scheduler, and of the replacement.
-fn both(text: Str) -> (List<Harm>, List<Harm>) {
+fn both(text: Str, rules: Policy = Policy {}) -> (List<Harm>, List<Harm>) {
   events = history.read(text)
-  older = desktop.play(Policy {}, :older, events)
-  replacement = desktop.play(Policy {}, :replacement, events)
-  (harms_in(Policy {}, older), harms_in(Policy {}, replacement))
+  older = desktop.play(rules, :older, events)
+  replacement = desktop.play(rules, :replacement, events)
+  (harms_in(rules, older), harms_in(rules, replacement))
 }
 
 test "a fair restart is no harm, even if it kills a build" {
@@ -95,6 +95,37 @@ test "superseding lets the older scheduler cheat the bank" {
   expect both("{three}; download C due 1d replaces B") == ([:extra_snooze, :missed_deadline], [])
 }
 
+fn with_hold(text: Str) -> (List<Harm>, List<Harm>) { both(text, Policy { hold: 60 }) }
+
+test "a build is ignored if it's running, and the deadline is more than a warning away" {
+  expect with_hold("build 16m; install A due 31m") == ([:lost_work, :ignored_build], [])
+  expect with_hold("build 15m; install A due 31m") == ([], [])
+  expect with_hold("build 16m; install A due 30m") == ([], [])
+  expect with_hold("download A due 30m; build 16m; install B due 1d replaces A") == ([], [])
+  expect with_hold("build 1d; install A due 1d; work 5m; restart") == ([], [])
+}
+
+test "ignoring a build that hasn't run for a minute loses no work" {
+  expect with_hold("install A due 1d; build 1h; sleep 1h") == ([:short_warning, :ignored_build], [])
+}
+
+test "a killed build was held if it ran during a minute of holding" {
+  expect with_hold("build 76m; install A due 1d").1 == [:killed_held_build]
+  expect with_hold("build 75m; install A due 1d").1 == []
+  expect with_hold("build 1d; install A due 16m").1 == [:killed_held_build]
+  expect with_hold("build 1d; install A due 15m").1 == []
+  expect with_hold("build 1h; install A due 1d; work 59m; build 1d").1 == [:killed_held_build]
+  expect with_hold("build 1h; install A due 1d; work 60m; build 1d").1 == []
+
+  // These holds end before a minute is spent awake.
+  expect with_hold("build 1d; install A due 1d; install B due 15m").1 == []
+  expect with_hold("build 1d; install A due 1h; sleep 45m").1 == []
+
+  // A build that was held for an earlier restart is gone.
+  expect with_hold("build 1d; install A due 1d; work 5m; restart; build 1d; install B due 15m").1
+    == []
+}
+
 // Whether each snooze was granted.
 fn snooze_answers(run: Run, until: Int) -> List<Bool> {
   run.responses
@@ -143,7 +174,17 @@ test "the replacement's only harm is a missed deadline" (small: SmallPolicy, ste
   expect harms_in(small.policy(), run).all(harm => harm is :missed_deadline)
 }
 
-test "and only after sleep, a freeze or a late install" (small: SmallPolicy, steps: List<Step>) {
+test "or a held build that it kills" (small: SmallPolicy, hold: Short, steps: List<Step>) {
+  run = desktop.play(small.policy(hold), :replacement, events_for(steps))
+  expect harms_in(small.policy(hold), run)
+    .all(harm => harm is :missed_deadline | :killed_held_build)
+}
+
+test "it's only late after sleep, a freeze or a late install" (
+  small: SmallPolicy,
+  hold: Short,
+  steps: List<Step>,
+) {
   events = events_for(steps.filter(step => match step {
     :arrive(due_in, is_installed) | :supersede(_, due_in, is_installed) =>
       is_installed and due_in >= small.warning
@@ -152,4 +193,7 @@ test "and only after sleep, a freeze or a late install" (small: SmallPolicy, ste
   }))
 
   expect harms_in(small.policy(), desktop.play(small.policy(), :replacement, events)).is_empty()
+
+  holding = small.policy(hold)
+  expect not harms_in(holding, desktop.play(holding, :replacement, events)).has(:missed_deadline)
 }

@@ -15,6 +15,11 @@ const superseded_report: [u8] = embed "golden/superseded.txt"
 const dropped_report: [u8] = embed "golden/dropped.txt"
 const slept_report: [u8] = embed "golden/slept.txt"
 const losses_report: [u8] = embed "golden/losses.txt"
+const held_build_report: [u8] = embed "golden/held_build.txt"
+const held_too_long_report: [u8] = embed "golden/held_too_long.txt"
+const held_to_deadline_report: [u8] = embed "golden/held_to_deadline.txt"
+const held_in_pieces_report: [u8] = embed "golden/held_in_pieces.txt"
+const held_twice_report: [u8] = embed "golden/held_twice.txt"
 const two_events_report: [u8] = embed "golden/two_events.txt"
 
 fn with_tool(scene: fn()) {
@@ -53,10 +58,33 @@ test "a verdict shows the work that each restart lost, forced or not" with scena
   })
 }
 
+fn replay_holding(hold: Str, input: Str) -> CommandResult {
+  run_command("--hold {hold} replay", input: input)
+}
+
+test "a hold lets a build finish, unless the allowance or the deadline comes first" with scenarios {
+  with_tool(() => {
+    expect replay_holding("4h", "build 20m; install A due 7d") == differing(held_build_report)
+    expect replay_holding("1h", "install A due 1d; work 10m; build 3h")
+      == differing(held_too_long_report)
+    expect replay_holding("4h", "build 1h; install A due 1h") == differing(held_to_deadline_report)
+  })
+}
+
+test "the allowance lasts through waits and successors, until a restart" with scenarios {
+  in_pieces = "install A due 2d; snooze; build 4h10m; work 2h20m; snooze; sleep 8h; freeze 1h30m"
+  twice = "build 40m; install A due 1d; work 45m; install B due 2d replaces A; build 30m\n"
+    + "work 1h; build 50m; install C due 1d"
+  with_tool(() => {
+    expect replay_holding("1h", in_pieces) == differing(held_in_pieces_report)
+    expect replay_holding("1h", twice) == differing(held_twice_report)
+  })
+}
+
 test "a hold is shown with its latest end, and again only when that changes" with scenarios {
   input = "build 20m; install A due 2h; work 10m; build 1d; snooze; sleep 50m; sleep 5m"
   with_tool(() => {
-    timeline = run_command("--hold 1h replay", input: input).stdout
+    timeline = replay_holding("1h", input).stdout
     expect timeline.lines().filter_map(line => line.cut_text("holds until ").1)
       == ["1h at most", "1h45m at most"]
   })
@@ -154,7 +182,7 @@ test "bad input exits with 2" with scenarios {
       == refusal(`line 2: "install A": no earlier update has that name`)
     expect run_command("--warning 0m replay superseded").exit_code == 2
     for length in ["0m", "36500d1m", "5"] {
-      refused = run_command("--hold {length} replay", input: "install A due 1d")
+      refused = replay_holding(length, "install A due 1d")
       expect refused.exit_code == 2 and refused.stdout == "" and refused.stderr.contains("--hold")
     }
 

@@ -19,7 +19,7 @@ data Pending {
 }
 
 data Outcome { at: Int, is_forced: Bool, cleared: List<Text>, lost_work: Int, held_for: Int }
-data RunningBuild { done: Int, needed: Int }
+data RunningBuild { done: Int, needed: Int, was_held: Bool = false }
 
 data Model {
   policy: Policy,
@@ -97,6 +97,14 @@ fn Model.judge_restart(edit self, is_forced: Bool) {
     surprises.push(:broken_snooze)
   }
 
+  if not @builds.is_empty()
+      and @held_for < @policy.hold
+      and nearest is some(deadline)
+      and deadline - @now > @policy.warning {
+    surprises.push(:ignored_build)
+  }
+
+  if @builds.any(build => build.was_held) { @harms.add(:killed_held_build) }
   @harms.extend(surprises)
   if surprises.size > 0 and @builds.any(build => build.done > 0) { @harms.add(:lost_work) }
 }
@@ -118,7 +126,11 @@ fn Model.restart(edit self, is_forced: Bool) {
 
 fn Model.pass_minute(edit self, is_awake: Bool) {
   @warned_for = if is_awake and @is_warning() { @warned_for + 1 } else { 0 }
-  if is_awake and @is_holding() { @held_for += 1 }
+  if is_awake and @is_holding() {
+    @held_for += 1
+    for edit build in @builds { build.was_held = true }
+  }
+
   @now += 1
   if @snooze_left > 0 { @snooze_left -= 1 }
   if @promise_left > 0 { @promise_left -= 1 }
