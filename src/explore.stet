@@ -19,12 +19,20 @@ pub data Lengths {
   long: Minutes,   // a build or a freeze that outlasts a warning
   tight: Minutes,  // a deadline that cuts the first snooze short
   roomy: Minutes,  // a deadline that just fits every snooze, and the last warning
+  held: HeldLengths? = none,
+}
+
+// These are only tried if builds may hold a restart.
+pub data HeldLengths {
+  saved: Minutes,  // a build that a whole hold and a warning just let finish
+  lost: Minutes,   // one that needs a minute more
+  roomy: Minutes,  // a deadline that just fits the hold too
 }
 
 // Returns none if the policy is so long that a history couldn't express its deadline.
 pub fn Lengths.of(rules: Policy) -> Lengths? {
   all_snoozes = try Minutes.of(try rules.snooze.checked_mul(max(rules.max_snoozes, 1)))
-  Lengths {
+  var lengths = Lengths {
     glance: rules.warning.ceil_div(3),
     warning: rules.warning,
     snooze: rules.snooze,
@@ -36,6 +44,16 @@ pub fn Lengths.of(rules: Policy) -> Lengths? {
     tight: try Minutes.of(rules.snooze / 2 + rules.warning),
     roomy: try Minutes.of(all_snoozes + rules.warning),
   }
+
+  if rules.hold > 0 {
+    lengths.held = HeldLengths {
+      saved: try Minutes.of(rules.hold + rules.warning),
+      lost: try Minutes.of(rules.hold + rules.warning + 1),
+      roomy: try Minutes.of(lengths.roomy + rules.hold),
+    }
+  }
+
+  lengths
 }
 
 // Visits the shortest first, and each just once.
@@ -83,7 +101,13 @@ fn next_steps(lengths: Lengths, max_updates: Int, events: [Event]) -> List<Step>
     if stage is :downloaded and not has_just_arrived { next.push([:install(name)]) }
   }
 
-  if not events.any(event => event is :build(_)) { next.push([:build(lengths.long)]) }
+  if not events.any(event => event is :build(_)) {
+    next.push([:build(lengths.long)])
+    if lengths.held is some(held) {
+      next.push_unique([:build(held.saved)])
+      next.push_unique([:build(held.lost)])
+    }
+  }
 
   timed: List<Event> = [
     :work(lengths.glance),
@@ -108,9 +132,12 @@ fn arrivals(lengths: Lengths, stages: Stages) -> List<Step> {
     if stage is not :replaced { originals.push(name) }
   }
 
+  var deadlines: List<Minutes> = [lengths.roomy, lengths.tight, lengths.glance]
+  if lengths.held is some(held) { deadlines.push(held.roomy) }
+
   var steps = List<Step>()
   for replaces in originals {
-    for due_in in [lengths.roomy, lengths.tight, lengths.glance] {
+    for due_in in deadlines {
       arrival = Arrival { name: "KB{stages.by_name.size + 1}", due_in, replaces }
       steps.push_unique(download_and_install(arrival))
       steps.push_unique([:download(arrival)])

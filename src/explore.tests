@@ -1,6 +1,6 @@
 import ./desktop
 import ./harms { Harm, harms_in }
-import ./samples { SmallPolicy }
+import ./samples { Short, SmallPolicy }
 
 fn histories(rules: Policy, max_events: Positive, max_updates: Positive) -> List<Text> {
   lengths = Lengths.of(rules) else panic("the policy is short")
@@ -30,6 +30,21 @@ test "everything that can follow a download" {
     == ["build 2h", "sleep 15m", "sleep 4h15m", "snooze", "freeze 2h", "restart"]
 }
 
+test "a hold adds two builds and a deadline, but none that's tried already" {
+  start = "download KB1 due 1h15m; build "
+  builds_for: List<(Minutes, List<Str>)> = [
+    (60, ["2h", "1h15m", "1h16m"]),
+    (104, ["2h", "1h59m"]),
+    (105, ["2h", "2h1m"]),
+  ]
+  for (hold, builds) in builds_for {
+    expect histories(Policy { hold }, 2, 1).filter_map(text => text.strip_prefix(start)) == builds
+  }
+
+  expect histories(Policy { hold: 60 }, 1, 2)
+    == histories(Policy {}, 1, 2) + ["install KB1 due 5h15m", "download KB1 due 5h15m"]
+}
+
 test "work, overlapping and superseding are all tried" {
   all = histories(Policy {}, 3, 3)
   expect all.has("install KB1 due 4h15m; work 5m; snooze")
@@ -55,15 +70,27 @@ test "histories are valid, distinct and shortest first" (small: SmallPolicy) {
   expect sizes.is_sorted()
 }
 
-// Every event that NOTES.md lets a history have under the default policy, whether or not it fits.
-fn every_event(names: [Text]) -> List<Text> {
+test "and distinct with any hold" (small: SmallPolicy, hold: Short) {
+  all = histories(small.policy(hold), 3, 2)
+  expect Set.of(all).size == all.size
+}
+
+// Every event that NOTES.md lets a history have under the default policy, with or without an hour's
+// hold, whether or not it fits.
+fn every_event(names: [Text], has_hold: Bool) -> List<Text> {
   var events: List<Text> = [
     "snooze", "restart", "work 5m", "work 2h", "sleep 15m", "sleep 4h15m", "freeze 2h", "build 2h",
   ]
+  var deadlines: List<Text> = ["5m", "1h15m", "4h15m"]
+  if has_hold {
+    events += ["build 1h15m", "build 1h16m"]
+    deadlines.push("5h15m")
+  }
+
   for index, name in names {
     events.push("install {name}")
     for verb in ["download", "install"] {
-      for due in ["5m", "1h15m", "4h15m"] {
+      for due in deadlines {
         events.push("{verb} {name} due {due}")
         for original in names[..index] {
           events.push("{verb} {name} due {due} replaces {original}")
@@ -95,8 +122,8 @@ fn could_begin_a_history(events: [Text]) -> Bool {
 
 test "the histories are just those that a search of every list of events finds" {
   set_time_limit(120s)
-  (max_events, max_updates) = each((4, 2), (3, 3))
-  choices = every_event(List.filled_by(max_updates, i => "KB{i + 1}"))
+  (max_events, max_updates, has_hold) = each((4, 2, false), (3, 3, false), (4, 2, true))
+  choices = every_event(List.filled_by(max_updates, i => "KB{i + 1}"), has_hold)
 
   var expected = List<Text>(), shorter: List<List<Text>> = [[]]
   for _ in 0..max_events {
@@ -108,7 +135,8 @@ test "the histories are just those that a search of every list of events finds" 
     }
   }
 
-  expect histories(Policy {}, max_events, max_updates).sorted() == expected.sorted()
+  rules = Policy { hold: if has_hold { 60 } else { 0 } }
+  expect histories(rules, max_events, max_updates).sorted() == expected.sorted()
 }
 
 // The ways in which README.md says that the older scheduler surprises a developer.
@@ -169,6 +197,30 @@ test "whatever the policy, each way to lose work is found" (small: SmallPolicy) 
 test "and when its lengths are far apart" {
   set_time_limit(120s)
   expect missed_causes(Policy { warning: each(1, 15, 600), snooze: each(1, 15, 120) }) == []
+}
+
+test "whatever the hold, a held build is killed, and a build is ignored if there's time" (
+  small: SmallPolicy,
+  hold: Short,
+) {
+  rules = small.policy(hold)
+  var done = Set<Harm>()
+  for text in histories(rules, 2, 1) {
+    for scheduler in desktop.Scheduler.all {
+      done.extend(harms_in(rules, desktop.play(rules, scheduler, history.read(text))))
+    }
+  }
+
+  expect done.has(:killed_held_build)
+
+  // This is what's left of the longest deadline when the older scheduler's first warning ends.
+  time_left = rules.snooze * max(rules.max_snoozes, 1) + hold
+  expect done.has(:ignored_build) == (time_left > rules.warning)
+}
+
+test "a hold is refused if it takes the longest deadline too far" {
+  expect Lengths.of(Policy { hold: policy.max_minutes - 255 }) is not none
+  expect Lengths.of(Policy { hold: policy.max_minutes - 254 }) is none
 }
 
 test "a policy whose snoozes outlast the longest deadline is refused" {

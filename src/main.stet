@@ -72,8 +72,10 @@ fn replay(rules: Policy, file: cli.File?) -> Bool {
 
 // Returns whether the restart times differ in any history.
 fn search(rules: Policy, options: Search) -> Bool {
-  lengths = Lengths.of(rules)
-    else fail BadInput { message: "the snoozes and the warning come to more than 36500d" }
+  lengths = Lengths.of(rules) else {
+    waits = if rules.hold > 0 { "the snoozes, the hold" } else { "the snoozes" }
+    fail BadInput { message: "{waits} and the warning come to more than 36500d" }
+  }
 
   var survey = Survey()
   each_history(

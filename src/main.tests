@@ -154,6 +154,17 @@ test "the policy's options reach explore" with scenarios {
   })
 }
 
+test "the hold reaches explore" with scenarios {
+  report = "install KB1 due 5m\n"
+    + "  older        restarts at 5m   cuts the warning short\n"
+    + "  replacement  restarts at 15m  misses a deadline\n"
+    + "  1 history of this kind\n\n"
+    + "Explored 8 histories of up to 1 event. The restart times differ in 1.\n"
+  with_tool(() => {
+    expect run_command("--hold 1h explore --events 1") == differing(report)
+  })
+}
+
 test "--all prints every difference, and each one replays the same way" with scenarios {
   with_tool(() => {
     blocks = run_command("--snooze 1h explore --events 2 --all").stdout
@@ -189,6 +200,8 @@ test "bad input exits with 2" with scenarios {
     expect run_command("--max-snoozes -1 replay superseded").exit_code == 2
     expect run_command("--snooze 36500d explore")
       == refusal("the snoozes and the warning come to more than 36500d")
+    expect run_command("--hold 36500d explore")
+      == refusal("the snoozes, the hold and the warning come to more than 36500d")
     expect run_command("explore --events 0").exit_code == 2
     expect run_command("").exit_code == 2
   })

@@ -292,6 +292,17 @@ test "and when builds may hold" (small: SmallPolicy, hold: Short, steps: List<St
   expect_as_modeled(small.policy(hold), events_for(holding + steps))
 }
 
+test "and in every history of up to three events, with a hold" {
+  set_time_limit(120s)
+  rules = Policy { warning: 3, snooze: 6, max_snoozes: 1, hold: each(1, 4, 7) }
+  lengths = Lengths.of(rules) else panic("the policy is short")
+  each_history(
+    lengths,
+    Scope { max_events: 3, max_updates: 2 },
+    events => expect_as_modeled(rules, events),
+  )
+}
+
 test "and in any three steps that follow a minute of holding" {
   set_time_limit(120s)
   rules = Policy { warning: 2, snooze: 5, max_snoozes: 1, hold: 4 }

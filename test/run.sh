@@ -38,12 +38,23 @@ expect_exit 1 "$PROGRAM" --max-snoozes 1 explore --all
 expect_text out 'grants too many snoozes'
 if grep '^  replacement' out | grep -E 'LOSES|warning|freeze|snooze|never'; then exit 1; fi
 
+# With a hold, the replacement may kill a held build too, but it never ignores one.
+expect_exit 1 "$PROGRAM" --hold 1h explore
+expect_text out 'LOSES WORK UNEXPECTEDLY, ignores a build'
+expect_text out 'kills a held build'
+expect_text out 'Explored 39,412 histories of up to 4 events. The restart times differ in 20,587.'
+if grep '^  replacement' out | grep -E 'LOSES|warning|freeze|snooze|ignores|never'; then exit 1; fi
+
 # The longest lengths that are accepted don't overflow on their way through Go.
 echo 'sleep 36500d; sleep 36500d; sleep 36500d; install A due 36500d; snooze' > longest
 expect_exit 0 "$PROGRAM" --snooze 36500d --warning 1m replay longest
 expect_text out 'older        restarts at 146000d'
 expect_exit 0 "$PROGRAM" --warning 36500d replay longest
 expect_text out 'older        restarts at 146000d'
+echo 'sleep 36500d; build 36500d; install A due 36500d' > longest_build
+expect_exit 1 "$PROGRAM" --hold 36500d --warning 1m replay longest_build
+expect_text out 'holds until 72999d23h59m at most'
+expect_text out 'replacement  restarts at 73000d'
 
 # A verdict that couldn't be written isn't reported as one.
 to_full_disk() { "$@" > /dev/full; }
