@@ -31,6 +31,10 @@ pub spec data Books {
   restart_by: Int? = none,  // the same, but leaving room for a warning after a late install
   snoozes: Int = 0,         // how many were granted
   snoozed_at: Int? = none,  // the latest of them
+  is_holding: Bool = false,
+  minutes_held: Int = 0,
+  build_left: Int = 0,       // the minutes awake that the last build to finish still needs
+  held_build_left: Int = 0,  // the same, of those that have run during a minute of holding
 }
 
 // A response is read after the events that had begun by then, and before the rest.
@@ -47,18 +51,30 @@ pub spec fn audit(policy: Policy, events: [TimedEvent], responses: [TimedRespons
   audit(policy, events[..events.size - 1], responses).after_event(policy, timed)
 }
 
+// The desktop is awake from one line to the next, since a sleep's own line moves the time on.
+pub spec fn Books.awake_until(self, at: Int) -> Books {
+  minutes = at - @now
+  held_build_left = if @is_holding and minutes > 0 { @build_left } else { @held_build_left }
+  Books {
+    ..self,
+    now: at,
+    minutes_held: @minutes_held + if @is_holding { minutes } else { 0 },
+    build_left: max(@build_left - minutes, 0),
+    held_build_left: max(held_build_left - minutes, 0),
+  }
+}
+
 pub spec fn Books.after_event(self, policy: Policy, timed: TimedEvent) -> Books {
   at = timed.at
   next = Books {
-    ..self,
+    ..@awake_until(at),
     is_true: @is_true and at == @next_event_at and at >= @now and @request is none,
-    is_fair: @is_fair and @is_in_time(policy, at),
+    is_fair: @is_fair and @is_in_time(policy, at) and @allows_minutes_until(policy, at),
     events_begun: @events_begun + 1,
-    now: at,
   }
 
   match timed.event {
-    :build(_) => next
+    :build(minutes) => Books { ..next, build_left: max(next.build_left, minutes) }
     :download(arrival) => next.after_arrival(arrival)
     :install(name) => next.after_install(policy, name)
     :snooze => Books { ..next, request: :snooze }
@@ -100,20 +116,23 @@ pub spec fn Books.after_install(self, policy: Policy, name: Text) -> Books {
 
 pub spec fn Books.after_response(self, policy: Policy, timed: TimedResponse) -> Books {
   at = timed.at
+  current = @awake_until(at)
   next = Books {
-    ..self,
+    ..current,
     is_true: @is_true
       and timed.events_begun == @events_begun
       and at >= @now
-      and @fits(at, timed.response),
-    is_fair: @is_fair and @is_in_time(policy, at) and @allows(policy, at, timed.response),
-    now: at,
+      and current.fits(at, timed.response),
+    is_fair: @is_fair
+      and @is_in_time(policy, at)
+      and @allows_minutes_until(policy, at)
+      and current.allows(policy, at, timed.response),
     request: none,
   }
 
   match timed.response {
-    :decided(:warn(_)) => Books { ..next, warned_since: @warned_since else at }
-    :decided(_) => Books { ..next, warned_since: none }
+    :decided(:warn(_)) => Books { ..next, warned_since: @warned_since else at, is_holding: false }
+    :decided(action) => Books { ..next, warned_since: none, is_holding: action is :hold(_) }
     :snooze_granted => Books { ..next, snoozes: @snoozes + 1, snoozed_at: at }
     :snooze_refused => next
     :restarted(restart) => Books {
@@ -125,6 +144,10 @@ pub spec fn Books.after_response(self, policy: Policy, timed: TimedResponse) -> 
       restart_by: none,
       snoozes: 0,
       snoozed_at: none,
+      is_holding: false,
+      minutes_held: 0,
+      build_left: 0,
+      held_build_left: 0,
       restarts: @restarts + [restart],
     }
   }
@@ -148,6 +171,9 @@ spec fn Books.fits_restart(self, at: Int, restart: Restart) -> Bool {
     and restart.situation.awake_since == @awake_since
     and restart.situation.frozen_until == @frozen_until
     and restart.situation.warned_since == @warned_since
+    and restart.situation.minutes_held == @minutes_held
+    and restart.situation.is_building == (@build_left > 0)
+    and restart.kills_held_build == (@held_build_left > 0)
     and restart.cleared.all(update => update.is_installed)
     and @match_coming_restart(restart.cleared)
 }
@@ -171,11 +197,13 @@ spec fn Books.allows(self, policy: Policy, at: Int, response: Response) -> Bool 
   match response {
     :decided(:idle) => @deadline is none
     :decided(:wait(until)) => @allows_wait(policy, until)
-    :decided(:hold(_) | :warn(_)) => not @is_snoozed(policy, at)
+    :decided(:hold(until)) => @allows_hold(policy, until)
+    :decided(:warn(_)) => not @is_snoozed(policy, at) and not @protects_build(policy)
     :decided(:restart) => false
     :snooze_granted => @allows_snooze(policy, at)
     :snooze_refused => not @allows_snooze(policy, at)
-    :restarted(restart) => not restart.is_forced or @allows_forced_restart(policy, at)
+    :restarted(restart) =>
+      not restart.is_forced or @allows_forced_restart(policy, at) and not @protects_build(policy)
   }
 }
 
@@ -208,6 +236,39 @@ pub spec fn Books.is_snoozed(self, policy: Policy, at: Int) -> Bool {
 // **Rule 5.** No snooze runs past a deadline. Only a freeze can put the warning off that long.
 spec fn Books.allows_wait(self, policy: Policy, until: Int) -> Bool {
   @deadline is some(deadline) and until + policy.warning <= max(deadline, @frozen_until)
+}
+
+// **Rule 6.** A build is running, some allowance is left, and the deadline is more than a warning
+// away.
+pub spec fn Books.protects_build(self, policy: Policy) -> Bool {
+  @build_left > 0
+    and @minutes_held < policy.hold
+    and @deadline is some(deadline)
+    and @now + policy.warning < deadline
+}
+
+// A hold takes the place of a warning, and shows the latest that it can end.
+pub spec fn Books.allows_hold(self, policy: Policy, until: Int) -> Bool {
+  @protects_build(policy)
+    and not @is_snoozed(policy, @now)
+    and @frozen_until <= @now + policy.warning
+    and @deadline is some(deadline)
+    and until == min(@now + policy.hold - @minutes_held, deadline - policy.warning)
+}
+
+// **Rules 6 and 7,** of the minutes between two lines. No warning is up while a build is protected.
+// Every minute of a hold has a build running, is within the allowance, and ends at least a warning
+// before the deadline. None is a minute that a snooze or a freeze would have it wait.
+pub spec fn Books.allows_minutes_until(self, policy: Policy, at: Int) -> Bool {
+  if at == @now { return true }
+  if not @is_holding { return @warned_since is none or not @protects_build(policy) }
+
+  at - @now <= @build_left
+    and @minutes_held + (at - @now) <= policy.hold
+    and @deadline is some(deadline)
+    and at + policy.warning <= deadline
+    and not @is_snoozed(policy, @now)
+    and @frozen_until <= @now + policy.warning
 }
 
 // **What the bank relies on.** An installed update only waits past its deadline for a freeze to

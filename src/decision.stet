@@ -23,11 +23,39 @@ pub fn decide(policy: Policy, pending: [Update], situation: Situation) -> Action
       and situation.frozen_until <= situation.now
   }
 
+  // **No warning or restart while a build is running,** unless the allowance is used up or an
+  // installed update is due within a warning.
+  claim if result is :warn(_) | :restart and situation.is_building {
+    situation.minutes_held >= policy.hold or pending.any(update => {
+      update.is_installed and update.due() - situation.now <= policy.warning
+    })
+  }
+
+  // **A hold stays within the allowance, and leaves a warning before every deadline.**
+  claim if result is :hold(until) {
+    situation.minutes_held + (until - situation.now) <= policy.hold and every update in pending {
+      if update.is_installed { until + policy.warning <= update.due() }
+    }
+  }
+
+  // Only a build is held for, and not while a freeze would put the warning off anyway.
+  claim if result is :hold(until) {
+    situation.is_building
+      and situation.now < until
+      and situation.frozen_until <= situation.now + policy.warning
+  }
+
+  // A hold is offered for as long as it can be.
+  claim if result is :hold(until) {
+    situation.minutes_held + (until - situation.now) == policy.hold
+      or restart_deadline(pending) is some(deadline) and until + policy.warning == deadline
+  }
+
   // An installed update is never ignored, even if it has been superseded.
   claim (result is :idle) == not pending.any(update => update.is_installed)
 
   // A snooze is only cut short to leave room for a warning before the deadline.
-  claim if result is :warn(_) | :restart and last_snooze(pending) is some(snoozed_at) {
+  claim if result is :hold(_) | :warn(_) | :restart and last_snooze(pending) is some(snoozed_at) {
     situation.now >= snoozed_at + policy.snooze
       or restart_deadline(pending) is some(deadline) and situation.now + policy.warning >= deadline
   }
@@ -41,7 +69,7 @@ pub fn decide(policy: Policy, pending: [Update], situation: Situation) -> Action
     }
   }
 
-  // A warning is only put off for a snooze, or for a freeze that would outlast it.
+  // It only waits for a snooze, or for a freeze that would outlast it.
   claim if result is :wait(until) {
     until + policy.warning <= situation.frozen_until
       or last_snooze(pending) is some(snoozed_at) and until <= snoozed_at + policy.snooze

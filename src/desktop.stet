@@ -327,6 +327,7 @@ fn Desktop.restart(edit self, is_forced: Bool) {
 
   proved require if is_forced and @older is none {
     @books().allows_forced_restart(@policy, @situation.now)
+      and not @books().awake_until(@situation.now).protects_build(@policy)
   }
 
   claim if succeeds { @is_ready() }

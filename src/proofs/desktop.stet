@@ -16,7 +16,22 @@ spec fn Desktop.agrees_with(self, books: Books) -> Bool {
     and (books.warned_since is not none) == (@action is :warn(_))
     and books.restarts == @restarts
     and books.match_register(@register.pending)
-    and (@older is not none or @heeds_snooze(books) and @can_warn_in_time(books))
+    and @agrees_on_builds(books.awake_until(@situation.now))
+    and (@older is not none
+      or @heeds_snooze(books)
+        and @can_warn_in_time(books)
+        and books.allows_minutes_until(@policy, @situation.now))
+}
+
+// The desktop times its builds by the minutes spent awake, and the books count them down.
+spec fn Desktop.agrees_on_builds(self, current: Books) -> Bool {
+  awake = @situation.now - @minutes_asleep
+  awake >= 0
+    and current.is_holding == (@action is :hold(_))
+    and current.minutes_held == @situation.minutes_held
+    and current.build_left == max(@builds_end - awake, 0)
+    and current.held_build_left == max(@held_builds_end - awake, 0)
+    and @situation.is_building == (current.build_left > 0)
 }
 
 // A warning that a snooze covers is one that was snoozed just now, and is about to be taken down.
@@ -44,12 +59,17 @@ spec fn Desktop.is_settled(self) -> Bool {
   @is_ready() and @action is not :restart and (@older is not none or @follows_decision(@books()))
 }
 
-// The replacement isn't warning in a snooze, and is in time for as long as its action stands.
+// The replacement isn't warning in a snooze or over a protected build, and is in time for as long
+// as its action stands.
 spec fn Desktop.follows_decision(self, books: Books) -> Bool {
   (@action is :idle) == not @register.pending.any(update => update.is_installed)
     and not (@situation.warned_since is some(since) and books.is_snoozed(@policy, since))
     and (if @action is :wait(until) { books.is_in_time(@policy, until + @policy.warning) })
     and (if @action is :warn(until) { books.is_in_time(@policy, until) })
+    and (if @action is :warn(_) { not books.protects_build(@policy) })
+    and (if @action is :hold(until) {
+      books.allows_hold(@policy, until) and @situation.now < until and @situation.is_building
+    })
 }
 
 // No event has begun since `earlier`.
