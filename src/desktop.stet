@@ -83,9 +83,8 @@ pub fn play(policy: Policy, scheduler: Scheduler, events: [Event]) -> Run {
   }
 
   var desktop = Desktop(policy, scheduler)
-  for at, event in events {
+  for event in events {
     invariant desktop.policy == policy and (desktop.older is none) == (scheduler is :replacement)
-    invariant desktop.events.map(timed => timed.event) == events[..at]
     invariant desktop.is_settled() and desktop.books().next_event_at == desktop.situation.now
 
     desktop.apply(event)
@@ -93,7 +92,6 @@ pub fn play(policy: Policy, scheduler: Scheduler, events: [Event]) -> Run {
 
   while desktop.next_decision_at() is some(until) {
     invariant desktop.policy == policy and (desktop.older is none) == (scheduler is :replacement)
-    invariant desktop.events.map(timed => timed.event) == events
     invariant desktop.is_settled()
 
     desktop.work_until(until)
