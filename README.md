@@ -33,6 +33,19 @@ Both commands take the policy, which is `--warning 15m --snooze 2h --max-snoozes
 
     tmp/main --max-snoozes 1 explore --all
 
+`--hold TIME` lets running builds hold back each of the replacement's restarts, for that long in
+all. Without it, neither scheduler waits for a build.
+
+    echo 'install A due 1d; work 10m; build 3h' | tmp/main --hold 1h replay
+
+The verdicts show what waiting cost. This build needed more than the hold, so it lost more work:
+
+      older        restarts at 15m (loses 5m)       LOSES WORK UNEXPECTEDLY, ignores a build
+      replacement  restarts at 1h25m (loses 1h15m)  kills a held build
+
+`--hold 1h explore` tries 39,412 histories, since it adds two builds and a deadline. It only has one
+that ignores a build if that deadline is more than two warnings long.
+
 The exit code is 0 if the restart times agree, 1 if any differ, 2 for bad input, and 3 if the Go
 module fails a check or a report can't be written.
 
@@ -60,16 +73,25 @@ warning off, but never so far that it couldn't end by the deadline.
 |-|-|-|
 | Sleep | Counts toward the warning | Starts the warning again |
 | The deadline arrives | Restarts, warned or not | Gives a full warning first |
-| A change freeze | Is ignored | Holds the restart until it ends |
+| A change freeze | Is ignored | Puts the restart off until it ends |
 | A superseded update | Is forgotten, with its snoozes and its deadline | Still counts |
+| A running build | Is ignored | With `--hold`, holds the restart while the allowance and the deadline permit, and then gives a full warning |
 
 ## What's proved, checked and tested
-`src/audit.stet` states the rules over a whole history. It works out the time, the deadlines and the
-snoozes from the events and the responses alone, and `desktop.play` is proved to pass it.
+`src/audit.stet` states the rules over a whole history. It works out the time, the deadlines, the
+snoozes, the builds and the minutes held from the events and the responses alone, and `desktop.play`
+is proved to pass it.
 
 **Proved** of the replacement, for any policy and any history, in every run that finishes:
 - The warning is up for the full warning period before a forced restart. No sleep overlaps that
-  period, and no freeze is in force at the restart.
+  period, nor any hold, and no freeze is in force at the restart.
+- While a build is running, no warning is up and no restart is forced, unless the hold allowance is
+  used up or the deadline is no more than a warning away.
+- The minutes held between two restarts never come to more than the allowance. In each of them a
+  build is running, the desktop is awake, and no snooze or freeze is being waited for. None ends
+  later than a warning before the deadline.
+- Each hold that's recorded has the time when the allowance would run out, or a warning before the
+  deadline if that's sooner.
 - A snooze is granted exactly when the warning is up, fewer than the allowance have been granted
   since the last restart, and the deadline is more than a warning away. Superseding gives none back.
 - During a snooze, no warning begins and no restart is forced, unless the deadline is no more than a
@@ -77,8 +99,8 @@ snoozes from the events and the responses alone, and `desktop.play` is proved to
 - Every installed update gets its restart. It waits past its deadline only until a freeze ends, or
   for one warning after it was installed or the desktop woke.
 
-It's also proved of each single decision that the replacement only puts a warning off for a snooze
-or a freeze, and no longer than that calls for.
+It's also proved of each single decision that the replacement only puts a warning off for a snooze,
+a freeze or a build, and no longer than that calls for.
 
 **Proved** under either scheduler, in the same runs:
 - An update that supersedes a pending one is due by the earlier of their deadlines, however long the
@@ -86,7 +108,9 @@ or a freeze, and no longer than that calls for.
 - A restart clears exactly the updates that the history has installed since the last one. An update
   that's only downloaded stays pending until it's installed or superseded.
 - Events are recorded at their right times. A restart counts as forced unless the developer asked
-  for it, and its record has the history's own warning, sleep, freeze, snoozes and deadline.
+  for it, and its record has the history's own warning, sleep, freeze, snoozes and deadline. It
+  also says truly how long the restart was held, whether a build was running, and whether one that
+  it killed had run during a minute of holding.
 - The scheduler is asked to decide after each download, install and granted snooze, before the next.
 - A run is charged with each harm exactly when its record shows that harm. How many minutes of work
   a restart lost is only tested.
@@ -101,15 +125,19 @@ have to be exactly what that change calls for. Otherwise the command stops and e
 what's proved above about deadlines, snoozes and clearing rests on these checks, and that a run
 finishes is only tested.
 
-**Only tested,** besides those: when the older scheduler restarts, that the replacement acts at
-once on a new install, the options, the exit codes, and reading and printing.
-- A first restart that the older scheduler forces sooner than the replacement, after the same
-  answers to snoozes, is always charged with a surprise.
-- Under any policy, `explore` has a history that loses work to each of sleep, a near deadline, a
-  freeze and, if snoozes are allowed, a superseded snooze. Each is within four events, except that
-  sleep needs five if the warning is 1m.
+**Only tested,** besides those: when the older scheduler restarts and that it never holds, that the
+replacement acts at once on a new install, the options, the exit codes, and reading and printing.
+- Without `--hold`, a first restart that the older scheduler forces sooner than the replacement,
+  after the same answers to snoozes, is always charged with a surprise. With it, that needn't be so:
+  the replacement may have held for a build that was over by then, or have a deadline that's near.
+- Under any policy without a hold, `explore` has a history that loses work to each of sleep, a near
+  deadline, a freeze and, if snoozes are allowed, a superseded snooze. Each is within four events,
+  except that sleep needs five if the warning is 1m. With any hold, it has one that kills a held
+  build.
 - Both schedulers' restarts, lost work and harms are compared with a minute-by-minute model. That's
   done on generated histories, on every explored one of up to four events under a small policy, and
-  on every three steps, from a list of 13, that follow the last snooze.
+  on every three steps, from a list of 13, that follow the last snooze. With a hold, the minutes
+  held are compared too: on generated histories, on every explored one of up to three events, and on
+  every three steps, from another 13, that follow a minute of holding.
 - The explored histories are compared with a search of every list of events, for up to four events
-  with two updates, and three with three.
+  with two updates, with and without a hold, and three with three.
