@@ -1,7 +1,11 @@
 # Notes
 
 ## Open questions
-None.
+- Should a thaw after the deadline restart a desktop that hasn't had its warning? The ticket that
+  added `thaw` says that the restart "goes ahead in that minute", but SPEC.md and rule 1 promise a
+  full warning, and the ticket doesn't set that aside. So rule 1 is kept: in
+  `freeze 2d; install A due 1h; work 2h; thaw` the replacement warns at 2h and restarts at 2h15m.
+  To restart at 2h, SPEC.md and rule 1 would need an exception.
 
 ## Rules that must always hold
 The first seven are promises of the replacement. The older scheduler breaks some of them, and
@@ -19,6 +23,8 @@ finding where is the command's job.
    no hold runs later than a warning before the deadline.
 8. A history is reported only if the two schedulers restart at different times in it, and no such
    history that was explored goes uncounted.
+9. A freeze that has been lifted puts nothing off, and no later restart is charged with falling in
+   it, under either scheduler.
 
 ## Other rules that a user would notice
 - A full warning and a freeze outrank a deadline. The replacement restarts late rather than cut a
@@ -51,6 +57,15 @@ finding where is the command's job.
   withdrawn and can't be installed. An update can be superseded once, and a name used once.
 - The replacement warns during the last minutes of a freeze, so that it can restart as that ends.
   A build holds in those minutes as in any warning, and uses the allowance.
+- A thaw ends every freeze that's in force, in that minute, and none that begins after it. With none
+  in force, it changes nothing. The older scheduler ignores it.
+- The replacement doesn't know of a thaw until it comes, and then carries on at once. If it was
+  waiting only for the freeze, it holds for a build or begins a full warning, even if the freeze took
+  an earlier one down. A warning that the freeze had stretched ends at its usual time, or at once if
+  that has passed. A snooze keeps the time that it had left.
+- If a thaw lifts a freeze after the deadline, the replacement restarts in that minute if a warning
+  is up and has run in full, and otherwise as soon as one has. Either way it misses the deadline.
+- A restart that's forced in the minute of a thaw, but before it, was in the freeze.
 - The developer may restart during a freeze. That restart is listed with the forced ones.
 - Work is lost *unexpectedly* if a forced restart kills a build that has run for a minute or more,
   and it cuts the warning short, falls in a freeze, breaks a snooze or ignores a build.
@@ -62,8 +77,8 @@ finding where is the command's job.
   isn't a surprise.
 - A verdict shows the work that each restart lost, forced or not, unless it lost none.
 - Two differences are of one kind if each scheduler does the same harms in both.
-- An explored history begins with an update's arrival, has at most one build, doesn't end in `work`,
-  and never snoozes, freezes or restarts twice in a row. Its lengths come from the policy.
+- An explored history begins with an update's arrival, has no thaw and at most one build, doesn't end
+  in `work`, and never snoozes, freezes or restarts twice in a row. Its lengths come from the policy.
   Its builds and freezes outlast a warning, and its deadlines leave room for every snooze, for part
   of one, or for only part of a warning.
 - With `--hold`, `explore` also tries a build of the hold plus a warning, one a minute longer, and a
