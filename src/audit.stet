@@ -87,6 +87,7 @@ pub spec fn Books.after_event(self, policy: Policy, timed: TimedEvent) -> Books 
       awake_since: at + minutes,
     }
     :freeze(minutes) => Books { ..next, frozen_until: max(@frozen_until, at + minutes) }
+    :thaw => if at < @frozen_until { Books { ..next, frozen_until: at } } else { next }
   }
 }
 

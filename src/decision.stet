@@ -8,7 +8,7 @@ import ./updates { Update, last_snooze, restart_deadline, snoozes_used }
 pub data Situation {
   now: Int,
   awake_since: Int = 0,
-  frozen_until: Int = 0,      // the end of the latest change freeze
+  frozen_until: Int = 0,      // when the latest change freeze ended, or is planned to
   warned_since: Int? = none,  // when the warning that's on the screen appeared
   is_building: Bool = false,  // a build is running, though not how long it needs
   minutes_held: Int = 0,      // how much of the coming restart's hold allowance has been used

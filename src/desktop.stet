@@ -180,7 +180,7 @@ fn Desktop.apply(edit self, event: Event) {
     }
     :snooze => @snooze()
     :restart => @restart(is_forced: false)
-    :sleep(_) | :freeze(_) => {}
+    :sleep(_) | :freeze(_) | :thaw => {}
 
     // The older scheduler never hears of a build.
     :build(minutes) => {
@@ -195,8 +195,8 @@ fn Desktop.apply(edit self, event: Event) {
   @consult()
 }
 
-// Records the event. A sleep or a freeze takes effect in the same step, so that the record and the
-// situation always agree.
+// Records the event. A sleep, a freeze or a thaw takes effect in the same step, so that the record
+// and the situation always agree.
 fn Desktop.begin(edit self, event: Event) {
   proved require @is_ready()
   claim @books()
@@ -207,6 +207,8 @@ fn Desktop.begin(edit self, event: Event) {
   if event is :freeze(minutes) {
     @situation.frozen_until = max(@situation.frozen_until, now + minutes)
   }
+
+  if event is :thaw { @situation.frozen_until = min(@situation.frozen_until, now) }
 
   if event is :sleep(minutes) {
     @situation.now += minutes

@@ -40,6 +40,26 @@ test "freezes, which may overlap" {
   expect times("freeze 3h; install A due 1h; work 5m; restart") == ([5], [5])
 }
 
+test "a thaw after the deadline restarts at once if a full warning has run" {
+  stretched = "install A due 5m; work 10m; freeze 10m"
+  expect times("{stretched}; work 5m; thaw").1 == [15]
+  expect times("{stretched}; work 6m; thaw").1 == [16]
+  expect times("{stretched}; work 6m; thaw; freeze 1h").1 == [16]
+}
+
+test "and otherwise as soon as one has" {
+  expect times("freeze 2d; install A due 1h; work 2h; thaw").1 == [135]
+  expect times("freeze 2h; install A due 1h; work 110m; thaw").1 == [120]
+
+  stretched = "install A due 5m; work 10m; freeze 10m"
+  expect times("{stretched}; work 4m; thaw").1 == [15]
+  expect times("{stretched}; work 6m; sleep 1m; thaw").1 == [32]
+}
+
+test "a warning that a freeze took down starts again at the thaw" {
+  expect times("install A due 1d; work 10m; freeze 1h; thaw") == ([15], [25])
+}
+
 test "superseding" {
   expect times("install A due 1d; snooze; install B due 1d replaces A") == ([15], [135])
   expect times("download A due 1h; install B due 1d replaces A; snooze") == ([135], [60])

@@ -86,6 +86,20 @@ test "the replacement misses a deadline sooner than surprise the developer" {
   expect both("install A due 1h; freeze 61m") == ([:in_freeze], [:missed_deadline])
 }
 
+test "a restart is in a freeze until the thaw, even in the same minute" {
+  frozen = "build 1d; freeze 1h; install A due 1d"
+  expect both("{frozen}; work 14m; thaw") == ([], [])
+  expect both("{frozen}; work 15m; thaw") == ([:lost_work, :in_freeze], [])
+
+  due_now = "download A due 1h; freeze 1d; work 1h"
+  expect older_harms("{due_now}; thaw; install A") == [:short_warning]
+  expect older_harms("{due_now}; install A; thaw") == [:short_warning, :in_freeze]
+}
+
+test "a thaw after the deadline misses it, and surprises nobody" {
+  expect both("build 1d; freeze 2d; install A due 1h; work 2h; thaw").1 == [:missed_deadline]
+}
+
 test "superseding lets the older scheduler cheat the bank" {
   expect both("download A due 1h; install B due 1d replaces A; snooze") == ([:missed_deadline], [])
   expect both("install A due 1h; download B due 1d replaces A") == ([:missed_deadline], [])

@@ -15,6 +15,7 @@ pub type Event =
   | work(Minutes)
   | sleep(Minutes)
   | freeze(Minutes)
+  | thaw  // ends every freeze that's in force
   | build(Minutes)
 
 pub fn Event.words(self) -> Text {
@@ -26,6 +27,7 @@ pub fn Event.words(self) -> Text {
     :work(minutes) => "work {span.show(minutes)}"
     :sleep(minutes) => "sleep {span.show(minutes)}"
     :freeze(minutes) => "freeze {span.show(minutes)}"
+    :thaw => "thaw"
     :build(minutes) => "build {span.show(minutes)}"
   }
 }
@@ -57,7 +59,7 @@ pub fn show(events: [Event]) -> Text {
 }
 
 pub table Problem   | message: Str {
-  unknown_event     | "expected download, install, snooze, restart, work, sleep, freeze or build, with the words that it takes"
+  unknown_event     | "expected download, install, snooze, restart, work, sleep, freeze, thaw or build, with the words that it takes"
   bad_span          | "expected {span.format_hint}"
   bad_name          | "a name can't have control characters"
   name_reused       | "an earlier update has that name"
@@ -83,7 +85,7 @@ pub fn Stages.add(edit self, event: Event) {
       if @current_stage(name) is :installed { fail Problem.already_installed }
       @by_name[name] = :installed
     }
-    :snooze | :restart | :work(_) | :sleep(_) | :freeze(_) | :build(_) => {}
+    :snooze | :restart | :work(_) | :sleep(_) | :freeze(_) | :thaw | :build(_) => {}
   }
 }
 
@@ -137,6 +139,7 @@ fn read_event(words: [Str]) -> Event {
     ["work", length] => :work(read_span(length))
     ["sleep", length] => :sleep(read_span(length))
     ["freeze", length] => :freeze(read_span(length))
+    ["thaw"] => :thaw
     ["build", length] => :build(read_span(length))
     else => fail Problem.unknown_event
   }

@@ -1,6 +1,6 @@
 test "every kind of event reads back as it's shown" {
   text = "download A due 4h; work 5m; install A; install B due 1d replaces A; snooze; "
-    + "sleep 8h; freeze 2h30m; build 3h; restart"
+    + "sleep 8h; freeze 2h30m; thaw; build 3h; restart"
   expect show(read(text)) == text
 }
 
@@ -33,6 +33,7 @@ fn problem_in(text: Str) -> Problem? {
 test problem_in {
   "nap 5m"                                       => :unknown_event
   "snooze 5m"                                    => :unknown_event
+  "thaw 1h"                                      => :unknown_event
   "download A"                                   => :unknown_event
   "install"                                      => :unknown_event
   "install A due 0m"                             => :bad_span

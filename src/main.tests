@@ -20,6 +20,13 @@ const held_too_long_report: [u8] = embed "golden/held_too_long.txt"
 const held_to_deadline_report: [u8] = embed "golden/held_to_deadline.txt"
 const held_in_pieces_report: [u8] = embed "golden/held_in_pieces.txt"
 const held_twice_report: [u8] = embed "golden/held_twice.txt"
+const thawed_wait_report: [u8] = embed "golden/thawed_wait.txt"
+const thawed_overlapping_report: [u8] = embed "golden/thawed_overlapping.txt"
+const thawed_late_report: [u8] = embed "golden/thawed_late.txt"
+const thawed_warning_report: [u8] = embed "golden/thawed_warning.txt"
+const thawed_snooze_report: [u8] = embed "golden/thawed_snooze.txt"
+const thawed_build_report: [u8] = embed "golden/thawed_build.txt"
+const thawed_and_frozen_report: [u8] = embed "golden/thawed_and_frozen.txt"
 const two_events_report: [u8] = embed "golden/two_events.txt"
 
 fn with_tool(scene: fn()) {
@@ -33,6 +40,8 @@ fn refusal(message: Str) -> CommandResult {
 fn differing(report: [u8]) -> CommandResult {
   CommandResult { exit_code: 1, stdout: report.utf8_lossy() }
 }
+
+fn agreeing(report: [u8]) -> CommandResult { CommandResult { stdout: report.utf8_lossy() } }
 
 test "replay shows both schedulers side by side" with scenarios {
   dropped = "install A due 1h; snooze; snooze; download B due 1d replaces A; restart\n"
@@ -87,6 +96,44 @@ test "a hold is shown with its latest end, and again only when that changes" wit
     timeline = replay_holding("1h", input).stdout
     expect timeline.lines().filter_map(line => line.cut_text("holds until ").1)
       == ["1h at most", "1h45m at most"]
+  })
+}
+
+test "a thaw ends the wait for a freeze, but not for a snooze or a build" with scenarios {
+  with_tool(() => {
+    expect run_command("replay", input: "freeze 2d; install A due 1d; work 1h; thaw")
+      == differing(thawed_wait_report)
+    expect run_command("replay", input: "install A due 2d; snooze; freeze 1d; work 30m; thaw")
+      == agreeing(thawed_snooze_report)
+    expect replay_holding("1h", "freeze 1d; install A due 2d; build 50m; work 30m; thaw")
+      == differing(thawed_build_report)
+  })
+}
+
+test "after a thaw, a stretched warning ends at its usual time, or at once" with scenarios {
+  with_tool(() => {
+    expect run_command("replay", input: "install A due 1d; work 10m; freeze 10m; work 2m; thaw")
+      == agreeing(thawed_warning_report)
+    expect run_command("replay", input: "install A due 16m; work 10m; freeze 10m; work 7m; thaw")
+      == differing(thawed_late_report)
+  })
+}
+
+test "a thaw ends every freeze that's in force, and no later one" with scenarios {
+  overlapping = "freeze 2h; freeze 3d; work 10m; thaw; install A due 1d"
+  frozen_again = "thaw; install A due 1d; freeze 1h; work 15m; thaw; freeze 30m"
+  with_tool(() => {
+    expect run_command("replay", input: overlapping) == agreeing(thawed_overlapping_report)
+    expect run_command("replay", input: frozen_again) == differing(thawed_and_frozen_report)
+  })
+}
+
+test "a thaw takes no other words" with scenarios {
+  with_tool(() => {
+    expect run_command("replay", input: "freeze 2h; thaw 1h") == refusal(
+      `line 1: "thaw 1h": expected download, install, snooze, restart, work, sleep, freeze, thaw `
+        + "or build, with the words that it takes"
+    )
   })
 }
 

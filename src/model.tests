@@ -141,8 +141,12 @@ fn Model.pass_minute(edit self, is_awake: Bool) {
     @builds.retain(build => build.done < build.needed)
   }
 
+  if is_awake { @run_scheduler() }
+}
+
+fn Model.run_scheduler(edit self) {
   match @scheduler {
-    :older => if is_awake { @run_older() }
+    :older => @run_older()
     :replacement => if @warned_for >= @policy.warning and @freeze_left == 0 {
       @restart(is_forced: true)
     }
@@ -192,10 +196,11 @@ fn Model.apply(edit self, event: Event) {
     :work(minutes) => for _ in 0..minutes { @pass_minute(is_awake: true) }
     :sleep(minutes) => for _ in 0..minutes { @pass_minute(is_awake: false) }
     :freeze(minutes) => @freeze_left = max(@freeze_left, minutes)
+    :thaw => @freeze_left = 0
     :build(minutes) => @builds.push(RunningBuild { done: 0, needed: minutes })
   }
 
-  if @scheduler is :older { @run_older() }
+  @run_scheduler()
   if not @is_warning() { @warned_for = 0 }
 }
 
