@@ -1,4 +1,5 @@
 import ./legacy { Legacy }
+import ./samples { Few, SmallPolicy, Step, events_for }
 
 fn run(scheduler: Scheduler, text: Str) -> Run { play(Policy {}, scheduler, history.read(text)) }
 
@@ -58,6 +59,35 @@ test "and otherwise as soon as one has" {
 
 test "a warning that a freeze took down starts again at the thaw" {
   expect times("install A due 1d; work 10m; freeze 1h; thaw") == ([15], [25])
+}
+
+// What the scheduler did and when, leaving out what a restart's record says of the freeze.
+fn conduct(rules: Policy, scheduler: Scheduler, events: [Event]) -> List<(Int, Response)> {
+  play(rules, scheduler, events).responses.map(timed => {
+    var response = timed.response
+    if edit response is :restarted(restart) { restart.situation.frozen_until = 0 }
+    (timed.at, response)
+  })
+}
+
+fn without_thaws(events: [Event]) -> List<Event> { events.filter(event => event is not :thaw) }
+
+test "the older scheduler ignores a thaw" (small: SmallPolicy, steps: List<Step>) {
+  events = events_for(steps)
+  expect conduct(small.policy(), :older, events)
+    == conduct(small.policy(), :older, without_thaws(events))
+}
+
+test "a lifted freeze puts nothing off, and more thaws change nothing" (
+  small: SmallPolicy,
+  hold: Few,
+  planned: Minutes,
+  steps: List<Step>,
+) {
+  lifted: List<Event> = [:freeze(planned), :thaw]
+  events = events_for(steps.filter(step => step is not :freeze(_)))
+  expect conduct(small.policy(hold), :replacement, lifted + events)
+    == conduct(small.policy(hold), :replacement, without_thaws(events))
 }
 
 test "superseding" {

@@ -203,7 +203,7 @@ test "it's only late after sleep, a freeze or a late install" (
     :arrive(due_in, is_installed) | :supersede(_, due_in, is_installed) =>
       is_installed and due_in >= small.warning
     :sleep(_) | :freeze(_) | :install(_) => false
-    :snooze | :restart | :work(_) | :build(_) => true
+    :snooze | :restart | :work(_) | :thaw | :build(_) => true
   }))
 
   expect harms_in(small.policy(), desktop.play(small.policy(), :replacement, events)).is_empty()

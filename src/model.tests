@@ -337,6 +337,33 @@ test "and in any three steps that follow a minute of holding" {
   }
 }
 
+test "and with any two steps between a freeze and its thaw, and one after" {
+  set_time_limit(120s)
+  rules = Policy { warning: 3, snooze: 5, max_snoozes: 1, hold: 4 }
+
+  // The deadline has passed or is far off, and the freeze stretches the warning or takes it down.
+  frozen: List<Step> = [:arrive(each(1, 12), true), :work(2), :freeze(each(3, 8))]
+  choices: List<Step> = [
+    :supersede(0, 2, true),
+    :snooze,
+    :restart,
+    :work(1),
+    :work(5),
+    :sleep(1),
+    :freeze(3),
+    :thaw,
+    :build(12),
+  ]
+
+  for first in choices {
+    for second in choices {
+      for third in choices {
+        expect_as_modeled(rules, events_for(frozen + [first, second, :thaw, third]))
+      }
+    }
+  }
+}
+
 // So every difference that's reported comes from one of the things that the replacement is for.
 test "the schedulers agree without sleep, freezes, superseding or tight deadlines" (
   small: SmallPolicy,
@@ -345,7 +372,7 @@ test "the schedulers agree without sleep, freezes, superseding or tight deadline
   events = events_for(steps.filter(step => match step {
     :arrive(due_in, is_installed) => is_installed and due_in >= small.warning
     :supersede(_, _, _) | :sleep(_) | :freeze(_) => false
-    :install(_) | :snooze | :restart | :work(_) | :build(_) => true
+    :install(_) | :snooze | :restart | :work(_) | :thaw | :build(_) => true
   }))
 
   expect desktop.play(small.policy(), :older, events)

@@ -23,6 +23,7 @@ pub type Step =
   | work(Short)
   | sleep(Short)
   | freeze(Short)
+  | thaw
   | build(Short)
 
 pub fn events_for(steps: [Step]) -> List<Event> {
@@ -50,6 +51,7 @@ pub fn events_for(steps: [Step]) -> List<Event> {
       :work(minutes) => events.push(:work(minutes))
       :sleep(minutes) => events.push(:sleep(minutes))
       :freeze(minutes) => events.push(:freeze(minutes))
+      :thaw => events.push(:thaw)
       :build(minutes) => events.push(:build(minutes))
     }
   }
