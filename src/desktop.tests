@@ -57,6 +57,10 @@ test "and otherwise as soon as one has" {
   expect times("{stretched}; work 6m; sleep 1m; thaw").1 == [32]
 }
 
+test "the replacement doesn't know of a thaw until it comes" {
+  expect times("freeze 1h; install A due 1d; work 14m; thaw") == ([15], [29])
+}
+
 test "a warning that a freeze took down starts again at the thaw" {
   expect times("install A due 1d; work 10m; freeze 1h; thaw") == ([15], [25])
 }

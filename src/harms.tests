@@ -147,6 +147,20 @@ fn snooze_answers(run: Run, until: Int) -> List<Bool> {
     .map(timed => timed.response is :snooze_granted)
 }
 
+// Whether a thaw ended a freeze early, strictly between these times.
+fn lifts_freeze_between(run: Run, start: Int, end: Int) -> Bool {
+  var planned_end = 0
+  for timed in run.events {
+    if timed.event is :freeze(minutes) { planned_end = max(planned_end, timed.at + minutes) }
+    if timed.event is :thaw {
+      if start < timed.at < min(end, planned_end) { return true }
+      planned_end = 0
+    }
+  }
+
+  false
+}
+
 // The replacement waits no longer than it has promised to. So if the older scheduler made the same
 // promises and restarts sooner, it has broken one, however the harms are defined.
 fn expect_early_restart_explained(rules: Policy, events: [Event]) {
@@ -156,6 +170,9 @@ fn expect_early_restart_explained(rules: Policy, events: [Event]) {
   now = first.situation.now
   if replacement.restart_times().any(time => time <= now) { return }
   if snooze_answers(older, now) != snooze_answers(replacement, now) { return }
+
+  // The replacement had to wait for that freeze, but the older restart didn't fall in it.
+  if lifts_freeze_between(older, now - rules.warning, now) { return }
 
   done = harms_in(rules, Run { ..older, restarts: [first] })
   if not done.any(harm => harm is :short_warning | :in_freeze | :broken_snooze) {
@@ -181,6 +198,11 @@ test "and in every history of up to four events" {
     Scope { max_events: 4, max_updates: 2 },
     events => expect_early_restart_explained(rules, events),
   )
+}
+
+test "unless a freeze was lifted during the older scheduler's warning" {
+  text = "freeze {each(1..8)}m; install A due 1d; work {each(1..8)}m; thaw"
+  expect_early_restart_explained(Policy { warning: 3 }, history.read(text))
 }
 
 test "the replacement's only harm is a missed deadline" (small: SmallPolicy, steps: List<Step>) {
