@@ -21,6 +21,7 @@ pub spec data Books {
   request: Request? = none,  // what the developer has just asked for, until it's answered
   awake_since: Int = 0,
   frozen_until: Int = 0,
+  thaw_warning_ends: Int = 0,  // the usual end of the warning when a freeze was last lifted
   warned_since: Int? = none,
   restarts: List<Restart> = [],
   due: SpecMap<Text, Int> = SpecMap(),  // the deadline that binds each pending update
@@ -87,7 +88,17 @@ pub spec fn Books.after_event(self, policy: Policy, timed: TimedEvent) -> Books 
       awake_since: at + minutes,
     }
     :freeze(minutes) => Books { ..next, frozen_until: max(@frozen_until, at + minutes) }
-    :thaw => if at < @frozen_until { Books { ..next, frozen_until: at } } else { next }
+    :thaw => next.after_thaw(policy)
+  }
+}
+
+// **Rule 9.** A freeze that's in force ends now, and only the rest of a warning may follow it.
+pub spec fn Books.after_thaw(self, policy: Policy) -> Books {
+  if @frozen_until <= @now { return self }
+  Books {
+    ..self,
+    frozen_until: @now,
+    thaw_warning_ends: (@warned_since else @now) + policy.warning,
   }
 }
 
@@ -273,9 +284,10 @@ pub spec fn Books.allows_minutes_until(self, policy: Policy, at: Int) -> Bool {
 }
 
 // **What the bank relies on.** An installed update only waits past its deadline for a freeze to
-// end, or for one warning after it was installed or the desktop woke.
+// end, for the rest of a warning after one is lifted, or for one warning after the update was
+// installed or the desktop woke.
 pub spec fn Books.is_in_time(self, policy: Policy, at: Int) -> Bool {
   if @restart_by is some(time) {
-    at <= max(time, max(@frozen_until, @awake_since + policy.warning))
+    at <= max(time, max(@frozen_until, @awake_since + policy.warning)) or at <= @thaw_warning_ends
   }
 }

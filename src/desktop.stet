@@ -42,18 +42,27 @@ pub data StuckScheduler {}
 
 // The warning was up for a full period, none of which was asleep, and no freeze was in force.
 spec fn is_fair(restart: Situation, warning: Int, events: [TimedEvent]) -> Bool {
-  restart.warned_since is some(since) and since + warning <= restart.now and every timed in events {
-    timed.at >= restart.now or is_over_by(timed, restart.now - warning, restart.now)
+  restart.warned_since is some(since)
+    and since + warning <= restart.now
+    and every index, timed in events {
+      timed.at >= restart.now
+        or is_over_by(timed, restart.now - warning, restart.now)
+        or timed.event is :freeze(_) and is_lifted_by(events, index, restart.now)
+    }
+}
+
+// If the event is a sleep it has ended by `awake`, and if it's a freeze it has run out by `clear`.
+spec fn is_over_by(timed: TimedEvent, awake: Int, clear: Int) -> Bool {
+  match timed.event {
+    :sleep(minutes) => timed.at + minutes <= awake
+    :freeze(minutes) => timed.at + minutes <= clear
+    else => true
   }
 }
 
-// If the event is a sleep it has ended by `awake`, and if it's a freeze it has ended by `thawed`.
-spec fn is_over_by(timed: TimedEvent, awake: Int, thawed: Int) -> Bool {
-  match timed.event {
-    :sleep(minutes) => timed.at + minutes <= awake
-    :freeze(minutes) => timed.at + minutes <= thawed
-    else => true
-  }
+// A thaw follows the event at `index`, no later than `time`.
+spec fn is_lifted_by(events: [TimedEvent], index: Int, time: Int) -> Bool {
+  any later, timed in events { later > index and timed.event is :thaw and timed.at <= time }
 }
 
 // After the last event, the desktop stays awake until the scheduler has nothing left to do.
@@ -126,8 +135,9 @@ type Desktop {
     @policy == old @policy and (@older is none) == old (@older is none)
   }
   claim @situation.awake_since <= @situation.now
-  claim every timed in @events {
+  claim every index, timed in @events {
     is_over_by(timed, @situation.awake_since, @situation.frozen_until)
+      or timed.event is :freeze(_) and is_lifted_by(@events, index, @situation.frozen_until)
   }
   claim every restart in @restarts { restart.situation.now <= @situation.now }
   claim every restart in @restarts {
