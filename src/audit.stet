@@ -70,7 +70,10 @@ pub spec fn Books.after_event(self, policy: Policy, timed: TimedEvent) -> Books 
   next = Books {
     ..@awake_until(at),
     is_true: @is_true and at == @next_event_at and at >= @now and @request is none,
-    is_fair: @is_fair and @is_in_time(policy, at) and @allows_minutes_until(policy, at),
+    is_fair: @is_fair
+      and @is_in_time(policy, at)
+      and @allows_minutes_until(policy, at)
+      and @allows_delay_until(policy, at),
     events_begun: @events_begun + 1,
   }
 
@@ -138,6 +141,7 @@ pub spec fn Books.after_response(self, policy: Policy, timed: TimedResponse) -> 
     is_fair: @is_fair
       and @is_in_time(policy, at)
       and @allows_minutes_until(policy, at)
+      and @allows_delay_until(policy, at)
       and current.allows(policy, at, timed.response),
     request: none,
   }
@@ -281,6 +285,18 @@ pub spec fn Books.allows_minutes_until(self, policy: Policy, at: Int) -> Bool {
     and at + policy.warning <= deadline
     and not @is_snoozed(policy, @now)
     and @frozen_until <= @now + policy.warning
+}
+
+// **Rule 9,** of the minutes between two lines. Apart from a hold, only a snooze or a freeze that's
+// still in force puts a warning off, and only such a freeze stretches one.
+pub spec fn Books.allows_delay_until(self, policy: Policy, at: Int) -> Bool {
+  if at == @now or @deadline is none or @is_holding { return true }
+  if @warned_since is some(since) {
+    return at <= max(since, @awake_since) + policy.warning or at <= @frozen_until
+  }
+
+  at + policy.warning <= @frozen_until
+    or @snoozed_at is some(snoozed_at) and at <= snoozed_at + policy.snooze
 }
 
 // **What the bank relies on.** An installed update only waits past its deadline for a freeze to

@@ -173,6 +173,9 @@ fn Desktop.apply(edit self, event: Event) {
       and (after Register.record_snooze returned _ { Desktop.consult called })
   }
 
+  // A thaw is acted on before the next event, even one in the same minute.
+  claim if succeeds and event is :thaw { Desktop.consult called }
+
   now = @situation.now
   @begin(event)
   match event {

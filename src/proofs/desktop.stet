@@ -20,7 +20,8 @@ spec fn Desktop.agrees_with(self, books: Books) -> Bool {
     and (@older is not none
       or @heeds_snooze(books)
         and @can_warn_in_time(books)
-        and books.allows_minutes_until(@policy, @situation.now))
+        and books.allows_minutes_until(@policy, @situation.now)
+        and books.allows_delay_until(@policy, @situation.now))
 }
 
 // The desktop times its builds by the minutes spent awake, and the books count them down.
@@ -60,12 +61,15 @@ spec fn Desktop.is_settled(self) -> Bool {
 }
 
 // The replacement isn't warning in a snooze or over a protected build, and is in time for as long
-// as its action stands.
+// as its action stands. It has a reason for all of that delay.
 spec fn Desktop.follows_decision(self, books: Books) -> Bool {
   (@action is :idle) == not @register.pending.any(update => update.is_installed)
     and not (@situation.warned_since is some(since) and books.is_snoozed(@policy, since))
     and (if @action is :wait(until) { books.is_in_time(@policy, until + @policy.warning) })
     and (if @action is :warn(until) { books.is_in_time(@policy, until) })
+    and (if @action is :wait(until) | :warn(until) {
+      @situation.now < until and books.allows_delay_until(@policy, until)
+    })
     and (if @action is :warn(_) { not books.protects_build(@policy) })
     and (if @action is :hold(until) {
       books.allows_hold(@policy, until) and @situation.now < until and @situation.is_building
