@@ -55,6 +55,9 @@ echo 'sleep 36500d; build 36500d; install A due 36500d' > longest_build
 expect_exit 1 "$PROGRAM" --hold 36500d --warning 1m replay longest_build
 expect_text out 'holds until 72999d23h59m at most'
 expect_text out 'replacement  restarts at 73000d'
+echo 'freeze 36500d; install A due 1m; work 36499d; thaw' > longest_freeze
+expect_exit 1 "$PROGRAM" replay longest_freeze
+expect_text out 'replacement  restarts at 36499d15m  misses a deadline'
 
 # A verdict that couldn't be written isn't reported as one.
 to_full_disk() { "$@" > /dev/full; }
