@@ -63,6 +63,7 @@ time to replay a chain of superseding updates with no restart grows as the cube 
 | `snooze` | The developer snoozes the warning, if there is one and it allows that. |
 | `restart` | The developer chooses to restart. |
 | `freeze 2h` | A change freeze begins. |
+| `thaw` | The bank lifts every freeze that's in force, if any. `explore` doesn't try this. |
 | `build 2h` | A build begins, and needs that long awake. Any restart kills it. |
 
 ## The two schedulers
@@ -73,9 +74,15 @@ warning off, but never so far that it couldn't end by the deadline.
 |-|-|-|
 | Sleep | Counts toward the warning | Starts the warning again |
 | The deadline arrives | Restarts, warned or not | Gives a full warning first |
-| A change freeze | Is ignored | Puts the restart off until it ends |
+| A change freeze | Is ignored | Puts the restart off until it ends or is lifted |
 | A superseded update | Is forgotten, with its snoozes and its deadline | Still counts |
 | A running build | Is ignored | With `--hold`, holds the restart while the allowance and the deadline permit, and then gives a full warning |
+
+After a thaw the replacement carries on at once, but it never skips the warning. Even past the
+deadline, it only restarts in the minute of the thaw if a warning is up and has run in full. Here it
+warns at 2h, restarts at 2h15m and is reported as missing the deadline:
+
+    echo 'freeze 2d; install A due 1h; work 2h; thaw' | tmp/main replay
 
 ## What's proved, checked and tested
 `src/audit.stet` states the rules over a whole history. It works out the time, the deadlines, the
@@ -96,8 +103,12 @@ is proved to pass it.
   since the last restart, and the deadline is more than a warning away. Superseding gives none back.
 - During a snooze, no warning begins and no restart is forced, unless the deadline is no more than a
   warning away. Only a freeze makes it wait too long to warn before the deadline.
-- Every installed update gets its restart. It waits past its deadline only until a freeze ends, or
-  for one warning after it was installed or the desktop woke.
+- Every installed update gets its restart. It waits past its deadline only until a freeze ends, for
+  the rest of a warning after one is lifted, or for one warning after the update was installed or
+  the desktop woke.
+- A freeze that has been lifted puts nothing off. In every minute awake with an update installed, it
+  holds, warns, or waits for a snooze or for a freeze that's still in force. Only such a freeze keeps
+  a warning up once it has run in full.
 
 It's also proved of each single decision that the replacement only puts a warning off for a snooze,
 a freeze or a build, and no longer than that calls for.
@@ -111,7 +122,10 @@ a freeze or a build, and no longer than that calls for.
   for it, and its record has the history's own warning, sleep, freeze, snoozes and deadline. It
   also says truly how long the restart was held, whether a build was running, and whether one that
   it killed had run during a minute of holding.
-- The scheduler is asked to decide after each download, install and granted snooze, before the next.
+- No restart that follows a thaw is charged with falling in a freeze that it lifted. One that's
+  forced in the freeze before the thaw is charged, even in the same minute.
+- The scheduler is asked to decide after each download, install, granted snooze and thaw, before the
+  next event.
 - A run is charged with each harm exactly when its record shows that harm. How many minutes of work
   a restart lost is only tested.
 
@@ -125,11 +139,12 @@ have to be exactly what that change calls for. Otherwise the command stops and e
 what's proved above about deadlines, snoozes and clearing rests on these checks, and that a run
 finishes is only tested.
 
-**Only tested,** besides those: when the older scheduler restarts and that it never holds, that the
-replacement acts at once on a new install, the options, the exit codes, and reading and printing.
+**Only tested,** besides those: when the older scheduler restarts, that it never holds and
+ignores a thaw, the options, the exit codes, and reading and printing.
 - Without `--hold`, a first restart that the older scheduler forces sooner than the replacement,
   after the same answers to snoozes, is always charged with a surprise. With it, that needn't be so:
   the replacement may have held for a build that was over by then, or have a deadline that's near.
+  Nor need it be if a freeze was lifted during the older scheduler's warning.
 - Under any policy without a hold, `explore` has a history that loses work to each of sleep, a near
   deadline, a freeze and, if snoozes are allowed, a superseded snooze. Each is within four events,
   except that sleep needs five if the warning is 1m. With any hold, it has one that kills a held
@@ -138,6 +153,7 @@ replacement acts at once on a new install, the options, the exit codes, and read
   done on generated histories, on every explored one of up to four events under a small policy, and
   on every three steps, from a list of 13, that follow the last snooze. With a hold, the minutes
   held are compared too: on generated histories, on every explored one of up to three events, and on
-  every three steps, from another 13, that follow a minute of holding.
+  every three steps, from another 13, that follow a minute of holding. The generated histories have
+  thaws, and so does a search of every two steps before a thaw and one after it, from a list of 9.
 - The explored histories are compared with a search of every list of events, for up to four events
   with two updates, with and without a hold, and three with three.
