@@ -92,23 +92,25 @@ is proved to pass it.
 **Proved** of the replacement, for any policy and any history, in every run that finishes:
 - The warning is up for the full warning period before a forced restart. No sleep overlaps that
   period, nor any hold, and no freeze is in force at the restart.
-- While a build is running, no warning is up and no restart is forced, unless the hold allowance is
-  used up or the deadline is no more than a warning away.
+- With `--hold`, no warning is up and no restart is forced while a build is running, unless the hold
+  allowance is used up or the deadline is no more than a warning away.
 - The minutes held between two restarts never come to more than the allowance. In each of them a
   build is running, the desktop is awake, and no snooze or freeze is being waited for. None ends
   later than a warning before the deadline.
-- Each hold that's recorded has the time when the allowance would run out, or a warning before the
-  deadline if that's sooner.
-- A snooze is granted exactly when the warning is up, fewer than the allowance have been granted
+- The latest end that's recorded for a hold is when the allowance would run out, or a warning before
+  the deadline if that's sooner.
+- A snooze is granted exactly when the warning is up, fewer than `--max-snoozes` have been granted
   since the last restart, and the deadline is more than a warning away. Superseding gives none back.
 - During a snooze, no warning begins and no restart is forced, unless the deadline is no more than a
-  warning away. Only a freeze makes it wait too long to warn before the deadline.
-- Every installed update gets its restart. It waits past its deadline only until a freeze ends, for
-  the rest of a warning after one is lifted, or for one warning after the update was installed or
-  the desktop woke.
-- A freeze that has been lifted puts nothing off. In every minute awake with an update installed, it
-  holds, warns, or waits for a snooze or for a freeze that's still in force. Only such a freeze keeps
-  a warning up once it has run in full.
+  warning away. A snooze ends in time for a full warning before the deadline, though sleep or a
+  freeze can still make the restart late.
+- Every installed update gets its restart. It waits past its deadline only until a freeze ends, or
+  for up to one warning after a freeze is lifted, the update is installed or the desktop wakes. Each
+  sleep starts the warning again, so repeated sleeps can make it late without limit.
+- The replacement never waits for a freeze that has been lifted. In every minute awake with an
+  update installed, it holds, warns, or waits for a snooze or for a freeze that's still in force.
+  Only such a freeze keeps a warning up once it has run in full. But a warning that a freeze took
+  down starts again after the thaw, so even a freeze that's lifted at once can cost a deadline.
 
 It's also proved of each single decision that the replacement only puts a warning off for a snooze,
 a freeze or a build, and no longer than that calls for.
@@ -126,12 +128,13 @@ a freeze or a build, and no longer than that calls for.
   forced in the freeze before the thaw is charged, even in the same minute.
 - The scheduler is asked to decide after each download, install, granted snooze and thaw, before the
   next event.
-- A run is charged with each harm exactly when its record shows that harm. How many minutes of work
-  a restart lost is only tested.
+- A run is charged with each harm exactly when its record shows that harm. Whether a restart lost
+  any work, and how much, is only tested, and `LOSES WORK UNEXPECTEDLY` depends on that.
 
-It's also proved that the survey counts a history as differing exactly when its restart times do,
+It's also proved that `explore` counts a history as differing exactly when its restart times do,
 that each example which it keeps does differ, and that the counts of its kinds add up to its total.
-That `explore` gives it every history, and prints what it found, is only tested.
+It's only tested that `explore` tries every history, sorts each difference into the right kind, and
+prints the shortest of each.
 
 **Checked on every call** to the Go register, since nothing is proved about Go. After a download, an
 install, a snooze or a restart, every entry's name, deadlines, stage, snoozes and `Superseded` mark
