@@ -55,3 +55,50 @@ policy.
 - Size: 10,000 working days replay in under a second, and 3,000 updates pending at once in 5 s. A
   chain of 1,000 superseding updates with no restart takes 22 s, as README.md warns.
   `explore --events 6` takes 140 s and 13 MB.
+
+## 2027-01-07, a second review, of 47dafef
+No new bug was found. The code hasn't changed, so the one above is still there.
+
+### For the owner to decide
+No document rules these out, but each could hurt or mislead a user. All use the default policy.
+- **`explore`'s summary hides the builds that only the replacement loses.** In 740 of the 7,579
+  differences, the replacement loses work and the older scheduler loses none, but none of the 24
+  examples shows that. It takes `--all`. An everyday case is
+  `install A due 1d; work 5m; sleep 8h; build 2h`. The older restarts on waking and the build
+  finishes, while the replacement kills it after 15m and is charged with nothing.
+- **A thaw can restart the desktop at once, while the warning still shows a later time.** After
+  `install A due 1d; work 14m; freeze 15m; build 10m; work 5m`, the replacement "warns until 29m",
+  and the build fits. Add `thaw`, and it's killed at 19m, with the deadline nearly a day away and no
+  harm charged. The ticket asks for that time, but the developer would call the loss unexpected.
+- **Nothing can happen during a sleep.** A download, a freeze or a thaw in the night has to be
+  written between two sleeps, and that wakes the desktop. After
+  `install A due 1d; build 2h; work 5m`, the older restarts at 8h5m with `sleep 8h`, but at 4h5m
+  with `sleep 4h; download B due 7d; sleep 4h`. Neither README.md nor NOTES.md warns of this.
+- **Exit code 0 doesn't mean that no harm was charged.** In
+  `install A due 1d; build 1h; work 10m; install B due 5m replaces A`, both restart at 15m, so
+  `replay` exits with 0, and `explore` leaves out such a history even with `--all`. Yet the older
+  gets `LOSES WORK UNEXPECTEDLY`. That charge is harsh, too: its warning said "until 15m" in all
+  15 minutes, but counts as 5m, since it was dropped and put back within one minute.
+- **If the Go module's process is killed during a run, the command panics,** with exit code 101,
+  which README.md doesn't list. It does say that the process was lost, and prints no totals.
+
+### What was tried
+- The words of the timeline, on 8,000 random histories under small policies. The rows were in order,
+  no "until" was overrun or said twice, and every snooze was answered. Each restart's minutes
+  warned, updates cleared and work lost fitted the rows above it, and the verdicts fitted the rows.
+- Changes to those histories that shouldn't matter, and didn't: starting up to 400 years later,
+  splitting `work` around a download and a thaw with nothing to lift, and doubling a snooze, a
+  freeze or a thaw. Taking out every build, freeze and thaw never moved the older's restarts.
+- `explore`'s summary against `--all`, in 16 searches with one to four updates and three to six
+  events. All 480 kinds had the right count and order, and a shortest example that `replay` agreed
+  with. Six events do find too many snoozes, as README.md says. So do four with `--max-snoozes 1`,
+  though adding `--snooze 1m` makes that five.
+- The Go process: an interrupt, a kill, a pause of 40 s, and moving `main.foreign` during a run,
+  then a library cut short, other time zones and an empty environment. None gave a wrong answer or
+  left a process behind.
+- Options after the command or given twice, names in Chinese, with combining accents or with emoji,
+  a no-break space, and an escape code after `replaces`. A `#` begins a comment even inside a name.
+- Size: 50,000 snoozes, holds or thaws before one restart, 100,000 builds, and a chain of 5,000
+  downloads each replay in under a second. So does a chain of 3,000 installs with restarts between.
+  If each successor arrives before the restart, though, the older keeps dropping it, and that chain
+  takes three minutes, in line with README.md's warning.
