@@ -28,6 +28,10 @@ const thawed_snooze_report: [u8] = embed "golden/thawed_snooze.txt"
 const thawed_build_report: [u8] = embed "golden/thawed_build.txt"
 const thawed_and_frozen_report: [u8] = embed "golden/thawed_and_frozen.txt"
 const two_events_report: [u8] = embed "golden/two_events.txt"
+const snooze_broken_report: [u8] = embed "golden/snooze_broken.txt"
+const snooze_broken_short_report: [u8] = embed "golden/snooze_broken_short.txt"
+const snooze_overtaken_report: [u8] = embed "golden/snooze_overtaken.txt"
+const snooze_to_deadline_report: [u8] = embed "golden/snooze_to_deadline.txt"
 
 fn with_tool(scene: fn()) {
   scenarios.run(main, autostart: false, files: [("superseded", superseded)], scene)
@@ -64,6 +68,25 @@ test "a verdict shows the work that each restart lost, forced or not" with scena
   with_tool(() => {
     expect run_command("replay", input: input)
       == CommandResult { stdout: losses_report.utf8_lossy() }
+  })
+}
+
+test "a later deadline doesn't excuse a warning that went up in a snooze" with scenarios {
+  warned = "install A due 1d; build 20m; snooze; install B due 1d replaces A; work 10m"
+  with_tool(() => {
+    expect run_command("replay", input: "{warned}; install C due 5m")
+      == differing(snooze_broken_report)
+    expect run_command("replay", input: "{warned}; install C due 4m")
+      == differing(snooze_broken_short_report)
+  })
+}
+
+test "a deadline that was near in the warning's first minute does" with scenarios {
+  overtaken = "install A due 1d; build 20m; snooze; install B due 1d replaces A; install C due 15m"
+  with_tool(() => {
+    expect run_command("replay", input: overtaken) == agreeing(snooze_overtaken_report)
+    expect run_command("replay", input: "install A due 1h; snooze; work 50m; install C due 5m")
+      == differing(snooze_to_deadline_report)
   })
 }
 
