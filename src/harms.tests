@@ -1,6 +1,6 @@
 import ./explore { Lengths, Scope, each_history }
 import ./history { Event }
-import ./samples { Short, SmallPolicy, Step, events_for }
+import ./samples { Short, SmallPolicy, Step, each_late_deadline, events_for }
 
 // The harms of the older scheduler, and of the replacement.
 fn both(text: Str, rules: Policy = Policy {}) -> (List<Harm>, List<Harm>) {
@@ -198,6 +198,11 @@ test "and in every history of up to four events" {
     Scope { max_events: 4, max_updates: 2 },
     events => expect_early_restart_explained(rules, events),
   )
+}
+
+test "and wherever a deadline falls, around a warning that a snooze should have put off" {
+  set_time_limit(120s)
+  each_late_deadline((rules, events) => expect_early_restart_explained(rules, events))
 }
 
 test "unless a freeze was lifted during the older scheduler's warning" {

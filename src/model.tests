@@ -7,13 +7,14 @@ import ./explore { Lengths, Scope, each_history }
 import ./harms { Harm, harms_in }
 import ./history { Arrival, Event }
 import ./policy { Policy }
-import ./samples { Few, Short, SmallPolicy, Step, events_for }
+import ./samples { Few, Short, SmallPolicy, Step, each_late_deadline, events_for }
 
 data Pending {
   name: Text,
   deadline: Int,
   own_deadline: Int,  // leaving out any that it inherited
   is_installed: Bool = false,
+  installed_at: Int? = none,
   is_superseded: Bool = false,
   snoozes: Int = 0,
 }
@@ -85,6 +86,18 @@ fn Model.run_older(edit self) {
   }
 }
 
+// The warning went up while the snooze had time left, and no update that had been installed by then
+// called for it.
+fn Model.warned_too_soon(self) -> Bool {
+  minutes_ago = @countdown else @warned_for
+  went_up = @now - minutes_ago
+  @promise_left + minutes_ago > @policy.warning and not @pending.any(update => {
+    update.installed_at is some(at)
+      and at <= went_up
+      and update.deadline - went_up <= @policy.warning
+  })
+}
+
 fn Model.judge_restart(edit self, is_forced: Bool) {
   nearest = @pending.filter(update => update.is_installed).map(update => update.deadline).min()
   if nearest is some(deadline) and deadline < @now { @harms.add(:missed_deadline) }
@@ -93,7 +106,7 @@ fn Model.judge_restart(edit self, is_forced: Bool) {
   var surprises = List<Harm>()
   if @warned_for < @policy.warning { surprises.push(:short_warning) }
   if @freeze_left > 0 { surprises.push(:in_freeze) }
-  if @promise_left > 0 and nearest is some(deadline) and deadline > @now {
+  if @promise_left > 0 and nearest is some(deadline) and (deadline > @now or @warned_too_soon()) {
     surprises.push(:broken_snooze)
   }
 
@@ -168,7 +181,10 @@ fn Model.download(edit self, arrival: Arrival) {
 
 fn Model.install(edit self, name: Str) {
   for edit update in @pending {
-    if update.name == name { update.is_installed = true }
+    if update.name == name {
+      update.is_installed = true
+      update.installed_at = @now
+    }
   }
 }
 
@@ -289,6 +305,11 @@ test "and in any three steps that follow the last snooze" {
       }
     }
   }
+}
+
+test "and wherever a deadline falls, around a warning that a snooze should have put off" {
+  set_time_limit(120s)
+  each_late_deadline((rules, events) => expect_as_modeled(rules, events))
 }
 
 test "and when builds may hold" (small: SmallPolicy, hold: Short, steps: List<Step>) {

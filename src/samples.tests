@@ -58,3 +58,22 @@ pub fn events_for(steps: [Step]) -> List<Event> {
 
   events
 }
+
+// A snoozed update is superseded, so that the older scheduler warns, and then a third is installed.
+// Each of those, and the third's own or inherited deadline, falls in every minute that could
+// matter.
+pub fn each_late_deadline<E>(visit: fn(Policy, [Event]) fails E) {
+  rules = Policy { warning: 3, snooze: 4 }
+  for superseded_at in 0..=5 {
+    for warned_for in 0..=3 {
+      for due in 1..=10 {
+        for install in ["install C", "install D due 1d replaces C", "sleep 1m; install C"] {
+          text = "install A due 1d; download C due {due}m; build 1h; snooze; "
+            + "{"work 1m; ".repeat(superseded_at)}install B due 1d replaces A; "
+            + "{"work 1m; ".repeat(warned_for)}{install}"
+          visit(rules, history.read(text) catch _ { panic("the history is valid") })
+        }
+      }
+    }
+  }
+}
