@@ -69,8 +69,10 @@ finding where is the command's job.
 - The developer may restart during a freeze. That restart is listed with the forced ones.
 - Work is lost *unexpectedly* if a forced restart kills a build that has run for a minute or more,
   and it cuts the warning short, falls in a freeze, breaks a snooze or ignores a build.
-- A snooze is broken if a forced restart comes before the snooze and a full warning after it have
-  run, with no deadline to meet.
+- A forced restart that comes before the latest snooze and a full warning after it have run *breaks
+  that snooze* if no deadline has arrived. It also does if its warning went up before the snooze's
+  full length had run, and every update installed in or before that minute was then more than a
+  warning from the deadline that binds it.
 - A forced restart *ignores a build* if one is running, the deadline is more than a warning away,
   and that scheduler has allowance left. The older never uses any.
 - A forced restart *kills a held build* if it kills one that ran during a minute of holding. That

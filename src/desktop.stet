@@ -9,7 +9,7 @@ import ./history { Event }
 import ./legacy
 import ./policy { Action, Minutes, Policy }
 import ./register { Register }
-import ./updates { Update, due_of }
+import ./updates { Update, due_of, restart_deadline }
 
 pub type Scheduler = older | replacement
 
@@ -187,6 +187,10 @@ fn Desktop.apply(edit self, event: Event) {
     }
     :install(name) => {
       @register.install(name, now)
+      if @situation.warned_since == now {
+        @situation.deadline_when_warned = restart_deadline(@register.pending)
+      }
+
       prove @books().match_coming_restart(@register.pending)
       prove @books().match_register(@register.pending)
       prove @is_ready()
@@ -292,10 +296,12 @@ fn Desktop.consult(edit self) {
     :restart => fail StuckScheduler {}
   }
 
-  @situation.warned_since = if action is :warn(_) {
-    @situation.warned_since else @situation.now
-  } else {
-    none
+  if action is not :warn(_) {
+    @situation.warned_since = none
+    @situation.deadline_when_warned = none
+  } else if @situation.warned_since is none {
+    @situation.warned_since = @situation.now
+    @situation.deadline_when_warned = restart_deadline(@register.pending)
   }
 
   if action != @action { @respond(:decided(action)) }
@@ -360,6 +366,7 @@ fn Desktop.restart(edit self, is_forced: Bool) {
   @situation.is_building = false
   @situation.minutes_held = 0
   @situation.warned_since = none
+  @situation.deadline_when_warned = none
   @action = :idle
 }
 

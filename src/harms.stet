@@ -30,14 +30,20 @@ spec fn was_frozen(restart: Restart) -> Bool {
   restart.situation.frozen_until > restart.situation.now
 }
 
-// A snooze had time left to run when a full warning would have had to begin, and every deadline was
-// still to come.
+// A snooze had time left to run when a full warning would have had to begin. Either every deadline
+// was still to come, or the warning went up in the snooze with none near.
 spec fn was_snoozed(policy: Policy, restart: Restart) -> Bool {
   now = restart.situation.now
   start = now - policy.warning
   restart.cleared.any(update => update.snoozed_at is some(at) and start - at < policy.snooze)
     and restart.cleared.any(update => update.is_installed)
-    and restart.cleared.all(update => not update.is_installed or now < update.due())
+    and (restart.cleared.all(update => not update.is_installed or now < update.due())
+      or restart.situation.warned_since is some(since)
+        and restart.cleared.any(
+          update => update.snoozed_at is some(at) and since - at < policy.snooze
+        )
+        and restart.situation.deadline_when_warned is some(deadline)
+        and deadline - since > policy.warning)
 }
 
 // A build was running, there was allowance left, and no deadline was within a warning.
@@ -134,12 +140,19 @@ fn is_in_freeze(restart: Restart) -> Bool {
 }
 
 // A snooze puts off the warning, so it promises its own length and then a full warning. The restart
-// came sooner than that, and no deadline called for it.
+// came sooner than that, and no deadline called for it, or none had called for its warning.
 fn breaks_snooze(policy: Policy, restart: Restart) -> Bool {
   restart.is_forced
     and last_snooze(restart.cleared) is some(snoozed_at)
     and restart_deadline(restart.cleared) is some(deadline)
-    and restart.situation.now < min(snoozed_at + policy.snooze + policy.warning, deadline)
+    and restart.situation.now < snoozed_at + policy.snooze + policy.warning
+    and (restart.situation.now < deadline or is_warned_too_soon(policy, restart, snoozed_at))
+}
+
+fn is_warned_too_soon(policy: Policy, restart: Restart, snoozed_at: Int) -> Bool {
+  restart.situation.warned_since is some(since)
+    and restart.situation.deadline_when_warned is some(deadline)
+    and since < min(snoozed_at + policy.snooze, deadline - policy.warning)
 }
 
 // The policy called for a hold instead.

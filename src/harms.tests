@@ -69,6 +69,21 @@ test "a warning that begins during a snooze breaks it, even if the restart comes
   expect harms_in(brief, desktop.play(brief, :older, events)) == [:lost_work, :broken_snooze]
 }
 
+test "a deadline only excuses a warning if it was within a warning when that went up" {
+  warned = "install A due 1d; snooze; install B due 1d replaces A"
+  expect older_harms("{warned}; install C due 15m") == []
+  expect older_harms("{warned}; download C due 15m; work 1m; install C") == [:broken_snooze]
+
+  expect older_harms("{warned}; install C due 15m; work 1m; install D due 14m") == []
+  expect older_harms("{warned}; install C due 16m; work 1m; install D due 14m") == [:broken_snooze]
+}
+
+test "no snooze is broken once it and a full warning have run, however soon the warning went up" {
+  warned = "install A due 1h; snooze; install B due 1d replaces A"
+  expect older_harms("{warned}; sleep 134m") == [:short_warning, :broken_snooze, :missed_deadline]
+  expect older_harms("{warned}; sleep 135m") == [:short_warning, :missed_deadline]
+}
+
 test "a restart with no warning at all cuts it short" {
   expect older_harms("download A due 1h; work 1h; install A") == [:short_warning]
   expect older_harms("download A due 1h; work 61m; install A") == [:short_warning, :missed_deadline]
