@@ -32,6 +32,7 @@ const snooze_broken_report: [u8] = embed "golden/snooze_broken.txt"
 const snooze_broken_short_report: [u8] = embed "golden/snooze_broken_short.txt"
 const snooze_overtaken_report: [u8] = embed "golden/snooze_overtaken.txt"
 const snooze_to_deadline_report: [u8] = embed "golden/snooze_to_deadline.txt"
+const three_events_report: [u8] = embed "golden/three_events.txt"
 
 fn with_tool(scene: fn()) {
   scenarios.run(main, autostart: false, files: [("superseded", superseded)], scene)
@@ -177,6 +178,12 @@ test "explore prints the shortest history of each kind" with scenarios {
     expect run_command("--warning 1m explore --events 1") == CommandResult {
       stdout: "Explored 6 histories of up to 1 event. The restart times differ in 0.\n",
     }
+  })
+}
+
+test "explore shows the builds that only the replacement loses" with scenarios {
+  with_tool(() => {
+    expect run_command("explore --events 3 --updates 1") == differing(three_events_report)
   })
 }
 

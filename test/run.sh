@@ -32,6 +32,9 @@ expect_text out 'LOSES WORK UNEXPECTEDLY, cuts the warning short'
 expect_text out 'LOSES WORK UNEXPECTEDLY, restarts in a freeze'
 expect_text out 'LOSES WORK UNEXPECTEDLY, breaks a snooze'
 expect_text out 'Explored 15,552 histories of up to 4 events. The restart times differ in 7,579.'
+grep -qx 'install KB1 due 4h15m; build 2h; sleep 15m' out || { echo 'a loss is hidden'; exit 1; }
+kinds=$(grep -c 'of this kind$' out)
+[ "$kinds" = 32 ] || { echo "expected 32 kinds, but got $kinds"; exit 1; }
 
 # In no history that differs does the replacement do any harm but miss a deadline.
 expect_exit 1 "$PROGRAM" --max-snoozes 1 explore --all
