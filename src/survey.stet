@@ -12,6 +12,17 @@ pub type Survey { pub readonly explored: Int = 0, findings: Map<Kind, Finding> =
   // No example has the same restart times under both schedulers.
   claim every _, finding in @findings { finding.example.differs() }
 
+// Some restart of the replacement's lost work, forced or not, and none of the older scheduler's
+// did.
+spec fn shows_new_loss(compared: Comparison) -> Bool {
+  compared.replacement.restarts.any(restart => restart.lost_work >= 1)
+    and compared.older.restarts.all(restart => restart.lost_work < 1)
+}
+
+spec fn Survey.has_new_loss(self) -> Bool {
+  any _, finding in @findings { shows_new_loss(finding.example) }
+}
+
 pub fn Survey.new() -> Survey { Survey {} }
 
 pub fn Survey.differing(self) -> Int { @findings.values().sum(finding => finding.count) }
@@ -22,6 +33,11 @@ pub fn Survey.add(edit self, compared: Comparison) {
     == (old @findings).values().sum(finding => finding.count)
       + if compared.older.restart_times() != compared.replacement.restart_times() { 1 } else { 0 }
   claim @explored == old @explored + 1
+
+  // **Once only the replacement has lost work in a difference, an example shows that.**
+  claim if old @has_new_loss() or compared.differs() and shows_new_loss(compared) {
+    @has_new_loss()
+  }
 
   @explored += 1
   if not compared.differs() { return }
@@ -44,6 +60,7 @@ pub fn Survey.worst_first(self) -> List<Finding> {
   claim result.size == @findings.size
   claim result.sum(finding => finding.count) == @differing()
   claim every finding in result { finding.example.differs() }
+  claim if @has_new_loss() { result.any(finding => shows_new_loss(finding.example)) }
 
   @findings.entry_list().sorted_by(entry => entry.key.rank()).map(entry => entry.value)
 }
