@@ -25,6 +25,11 @@ finding where is the command's job.
    history that was explored goes uncounted.
 9. A freeze that has been lifted puts nothing off, and no later restart is charged with falling in
    it, under either scheduler.
+10. Without a hold or a lifted freeze, a first restart that the older scheduler forces sooner than
+    the replacement, after the same answers to snoozes, is always charged with a surprise. The
+    replacement never breaks a snooze.
+11. If only the replacement loses work in any explored difference, an example in the summary shows
+    that.
 
 ## Other rules that a user would notice
 - A full warning and a freeze outrank a deadline. The replacement restarts late rather than cut a
@@ -78,7 +83,8 @@ finding where is the command's job.
 - A forced restart *kills a held build* if it kills one that ran during a minute of holding. That
   isn't a surprise.
 - A verdict shows the work that each restart lost, forced or not, unless it lost none.
-- Two differences are of one kind if each scheduler does the same harms in both.
+- Two differences are of one kind if each scheduler does the same harms in both, and only the
+  replacement loses work in both or in neither. Work that's lost at any restart counts, forced or not.
 - An explored history begins with an update's arrival, has no thaw and at most one build, doesn't end
   in `work`, and never snoozes, freezes or restarts twice in a row. Its lengths come from the policy.
   Its builds and freezes outlast a warning, and its deadlines leave room for every snooze, for part

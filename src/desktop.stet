@@ -37,6 +37,8 @@ pub data Run {
 
 pub fn Run.restart_times(self) -> List<Int> { @restarts.map(restart => restart.situation.now) }
 
+pub fn Run.loses_work(self) -> Bool { @restarts.any(restart => restart.lost_work > 0) }
+
 // The scheduler's answer would keep the clock from moving on.
 pub data StuckScheduler {}
 

@@ -1,9 +1,10 @@
-// Sorts the differing histories into kinds, by the harms that each scheduler did.
+// Sorts the differing histories into kinds, by the harms that each scheduler did, and by whether
+// only the replacement lost work.
 
 import ./comparison { Comparison }
 import ./harms { Harm, harms_in }
 
-data Kind { older: List<Harm>, replacement: List<Harm> }
+data Kind { older: List<Harm>, replacement: List<Harm>, is_new_loss: Bool }
 
 // The example is the first of its kind to be added.
 pub data Finding { example: Comparison, count: Int }
@@ -11,6 +12,7 @@ pub data Finding { example: Comparison, count: Int }
 pub type Survey { pub readonly explored: Int = 0, findings: Map<Kind, Finding> = Map() }
   // No example has the same restart times under both schedulers.
   claim every _, finding in @findings { finding.example.differs() }
+  claim every kind, finding in @findings { kind.is_new_loss == shows_new_loss(finding.example) }
 
 // Some restart of the replacement's lost work, forced or not, and none of the older scheduler's
 // did.
@@ -45,6 +47,7 @@ pub fn Survey.add(edit self, compared: Comparison) {
   kind = Kind {
     older: harms_in(compared.policy, compared.older),
     replacement: harms_in(compared.policy, compared.replacement),
+    is_new_loss: compared.replacement.loses_work() and not compared.older.loses_work(),
   }
 
   if edit @findings.get(kind) is some(finding) {
