@@ -33,6 +33,7 @@ const snooze_broken_short_report: [u8] = embed "golden/snooze_broken_short.txt"
 const snooze_overtaken_report: [u8] = embed "golden/snooze_overtaken.txt"
 const snooze_to_deadline_report: [u8] = embed "golden/snooze_to_deadline.txt"
 const three_events_report: [u8] = embed "golden/three_events.txt"
+const overnight_report: [u8] = embed "golden/overnight.txt"
 
 fn with_tool(scene: fn()) {
   scenarios.run(main, autostart: false, files: [("superseded", superseded)], scene)
@@ -158,6 +159,18 @@ test "a thaw takes no other words" with scenarios {
       `line 1: "thaw 1h": expected download, install, snooze, restart, work, sleep, freeze, thaw `
         + "or build, with the words that it takes"
     )
+  })
+}
+
+test "a lone carriage return ends a line, and its comment" with scenarios {
+  overnight = "# overnight\rinstall A due 1d\rbuild 2h\rwork 5m\rsleep 8h\r"
+  mixed = "# a day\r\ninstall A due 1d # first\rbuild 1h\n\rwrok 5m\r"
+  with_tool(() => {
+    expect run_command("replay", input: overnight) == differing(overnight_report)
+
+    refused = run_command("replay", input: mixed)
+    expect refused.exit_code == 2 and refused.stdout == ""
+    expect refused.stderr.starts_with(`restarts: line 5: "wrok 5m": `)
   })
 }
 
