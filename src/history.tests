@@ -25,6 +25,43 @@ test "a mistake names its line and its event" {
   }
 }
 
+table Ending      | text: Str {
+  line_feed       | "\n"
+  carriage_return | "\r"
+  both            | "\r\n"
+}
+
+table Line | text: Str                  | snoozes: Size {
+  empty    | ""                         | 0
+  blank    | " "                        | 0
+  comment  | "# lunch; snooze"          | 0
+  one      | "snooze"                   | 1
+  two      | "snooze; snooze # restart" | 2
+}
+
+test "however its lines end, every event is read and every line is counted" (
+  has_byte_order_mark: Bool,
+  lines: List<(Line, Ending)>,
+) {
+  var text = "", line_count = 0
+  if has_byte_order_mark { text.add("\u{feff}") }
+  for (line, ending) in lines {
+    written = line.text + ending.text
+
+    // Those two together are one ending.
+    if not (text.ends_with("\r") and written == "\n") { line_count += 1 }
+    text.add(written)
+  }
+
+  expect read(text) == List.filled(lines.sum(((line, _)) => line.snoozes), Event.snooze)
+  _ = read("{text}nap") catch mistake {
+    expect mistake == BadHistory { line: line_count + 1, event: "nap", problem: :unknown_event }
+    return
+  }
+
+  panic("the last line was skipped")
+}
+
 fn problem_in(text: Str) -> Problem? {
   _ = read(text) catch e { return e.problem }
   none
