@@ -30,6 +30,7 @@ finding where is the command's job.
     replacement never breaks a snooze.
 11. If only the replacement loses work in any explored difference, an example in the summary shows
     that.
+12. A history gets the same answer however its lines end.
 
 ## Other rules that a user would notice
 - A full warning and a freeze outrank a deadline. The replacement restarts late rather than cut a
@@ -92,4 +93,6 @@ finding where is the command's job.
 - With `--hold`, `explore` also tries a build of the hold plus a warning, one a minute longer, and a
   deadline of its longest plus the hold. It tries no history twice, and refuses a policy that would
   take a length past 36500d.
+- A line feed, a carriage return, or a carriage return followed by a line feed ends one line, and any
+  comment on it. They may be mixed, and the line numbers in messages count all three.
 - A length of time is from 1m to 36500d, which keeps the policy within Go's `time.Duration`.

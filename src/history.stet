@@ -108,7 +108,7 @@ fn Stages.current_stage(self, name: Str) -> Stage {
 // Events are separated by lines or semicolons, and # begins a comment.
 pub fn read(text: Str) -> List<Event> {
   var events = List<Event>(), stages = Stages()
-  for index, line in text.lines() {
+  for index, line in with_line_feeds(text).lines() {
     for part in line.cut('#').0.split(';') {
       if part.is_blank() { continue }
       {
@@ -124,6 +124,9 @@ pub fn read(text: Str) -> List<Event> {
 
   events
 }
+
+// A line may end with a line feed, a carriage return, or a carriage return and then a line feed.
+fn with_line_feeds(text: Str) -> Text { text.replace("\r\n", "\n").replace("\r", "\n") }
 
 fn read_part(words: [Str]) -> List<Event> {
   if words is ["install", _, _, ..] { return download_and_install(read_arrival(words[1..])) }
