@@ -75,3 +75,24 @@ expect_text err "isn't UTF-8"
 
 expect_exit 0 "$PROGRAM" --help
 expect_text out usage
+
+expect_exit 3 to_full_disk "$PROGRAM" --help
+expect_text err 'the output is incomplete'
+expect_exit 3 to_full_disk "$PROGRAM" replay --help
+expect_text err 'the output is incomplete'
+
+# Kills the Go module's process, which a helper of the runtime's starts, once the search has printed
+# something. One that's killed between two histories is replaced, so this goes on until none is left.
+explore_and_kill() {
+  "$PROGRAM" explore --events 5 --all &
+  tool=$!
+  until [ -s out ] || [ -s err ]; do sleep 0.05; done
+  while helper=$(pgrep -P "$tool"); do
+    for module in $(pgrep -P "$helper"); do kill -KILL "$module"; done
+    sleep 0.05
+  done
+  wait "$tool"
+}
+expect_exit 3 explore_and_kill
+expect_text err "the comparison didn't finish"
+if grep '^Explored' out; then exit 1; fi
