@@ -115,6 +115,11 @@ fn report_error(exit_code: u8, message: Str) -> u8 {
 }
 
 fn main() -> u8 {
+  // Output that's lost through Console would exit with 101, so nothing is printed that way.
+  claim never uses Console except [io.write_stdout, cli.read, cli.report]
+  claim before cli.read(prints_help: prints) { not prints }
+  claim before cli.report(stop) { stop.reason is not :help }
+
   options = cli.read<Options>("restarts") catch e { return cli.report(e) }
   differs = run(options) catch e {
     return match e {
