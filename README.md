@@ -46,8 +46,16 @@ The verdicts show what waiting cost. This build needed more than the hold, so it
 `--hold 1h explore` tries 39,412 histories, since it adds two builds and a deadline. It only has one
 that ignores a build if that deadline is more than two warnings long.
 
-The exit code is 0 if the restart times agree, 1 if any differ, 2 for bad input, and 3 if the Go
-module fails a check or a report can't be written.
+| Exit code | What it means |
+|-|-|
+| 0 | The restart times agree, or the help was printed. |
+| 1 | Some restart times differ. |
+| 2 | The input is bad, or the Go module couldn't start. |
+| 3 | A report or the help can't be written, the Go module fails a check, or the comparison doesn't finish, as when the Go module's process is killed. |
+| 101 | Stet's runtime ended the command, and there's no verdict. That can happen if you kill the helper that starts the Go module's process, which is a child with the command's own name. |
+
+A Go process that's killed while neither scheduler is playing a history is replaced, and the command
+carries on to its usual answer.
 
 ## Histories
 Separate events with lines or semicolons. `#` begins a comment. A length looks like `15m`, `2h15m`

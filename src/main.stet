@@ -6,10 +6,12 @@
 import cli
 import io
 import system
+import tasks
 import ./comparison { compare }
 import ./desktop { StuckScheduler }
 import ./explore { Lengths, Positive, Scope, each_history }
 import ./history
+import ./legacy { Legacy }
 import ./policy { Count, Policy }
 import ./register { BrokenRegister }
 import ./report
@@ -110,8 +112,20 @@ fn run(options: Options) -> Bool {
   }
 }
 
+// A call to Go panics if its process has ended. This makes a panic into a failure.
+fn run_isolated(options: Options) -> Bool { tasks.isolated(() => run(options)) }
+
 fn report_error(exit_code: u8, message: Str) -> u8 {
   io.report(exit_code, "restarts: {system.unquoted_line(message)}")
+}
+
+fn report_lost_output(reason: io.Error) -> u8 {
+  report_error(3, "the output is incomplete: {reason}")
+}
+
+fn print_help(lines: [LogLine]) -> u8 {
+  io.write_stdout(lines.map(line => "{line}\n").join("")) catch e { return report_lost_output(e) }
+  0
 }
 
 fn main() -> u8 {
@@ -120,13 +134,20 @@ fn main() -> u8 {
   claim before cli.read(prints_help: prints) { not prints }
   claim before cli.report(stop) { stop.reason is not :help }
 
-  options = cli.read<Options>("restarts") catch e { return cli.report(e) }
-  differs = run(options) catch e {
+  // So would a call to Go that gets no answer, unless it's made in isolation.
+  claim never uses Legacy except [run_isolated]
+
+  options = cli.read<Options>("restarts", prints_help: false) catch e {
+    return if e.reason is :help { print_help(e.help) } else { cli.report(e) }
+  }
+
+  differs = run_isolated(options) catch e {
     return match e {
       BadInput(input) => report_error(2, input.message)
       BrokenRegister(fault) => report_error(3, fault.message)
       StuckScheduler(_) => report_error(3, "a scheduler's answer would stop the clock")
-      io.Error(reason) => report_error(3, "the output is incomplete: {reason}")
+      io.Error(reason) => report_lost_output(reason)
+      tasks.StopReport(stop) => report_error(3, "the comparison didn't finish: {stop}")
     }
   }
 
