@@ -74,6 +74,11 @@ time to replay a chain of superseding updates with no restart grows as the cube 
 | `thaw` | The bank lifts every freeze that's in force, if any. `explore` doesn't try this. |
 | `build 2h` | A build begins, and needs that long awake. Any restart kills it. |
 
+Every sleep ends with the desktop waking, if only for an instant. So a history can't have anything
+happen during a sleep: an event between two sleeps wakes the desktop, and so do two sleeps in a row.
+After `install A due 1d; build 2h; work 5m`, the older scheduler restarts at 8h5m with `sleep 8h`,
+but at 4h5m with `sleep 4h; download B due 7d; sleep 4h`.
+
 ## The two schedulers
 Each warns as soon as an update is installed, and restarts when the warning ends. A snooze puts the
 warning off, but never so far that it couldn't end by the deadline.

@@ -33,6 +33,7 @@ test "sleep" {
   expect times("install A due 1h; snooze; sleep 8h") == ([480], [495])
   expect times("install A due 1d; snooze; sleep 8h") == ([495], [495])
   expect times("install A due 1d; sleep 1h; work 14m; sleep 1h") == ([60], [149])
+  expect times("install A due 1d; sleep 1h; sleep 1h") == ([60], [135])
 }
 
 test "freezes, which may overlap" {

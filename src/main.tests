@@ -34,6 +34,7 @@ const snooze_overtaken_report: [u8] = embed "golden/snooze_overtaken.txt"
 const snooze_to_deadline_report: [u8] = embed "golden/snooze_to_deadline.txt"
 const three_events_report: [u8] = embed "golden/three_events.txt"
 const overnight_report: [u8] = embed "golden/overnight.txt"
+const woken_report: [u8] = embed "golden/woken.txt"
 
 fn with_tool(scene: fn()) {
   scenarios.run(main, autostart: false, files: [("superseded", superseded)], scene)
@@ -62,6 +63,13 @@ test "replay says how short the warning was, and how little work was lost" with 
   slept = "restart; install A due 1d; work 4m; build 1h; work 1m; sleep 1h"
   with_tool(() => {
     expect run_command("replay", input: slept) == differing(slept_report)
+  })
+}
+
+test "every sleep ends with the desktop waking, if only for an instant" with scenarios {
+  woken = "install A due 1d; build 2h; work 5m; sleep 4h; download B due 7d; sleep 4h"
+  with_tool(() => {
+    expect run_command("replay", input: woken) == differing(woken_report)
   })
 }
 
