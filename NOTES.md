@@ -1,12 +1,5 @@
 # Notes
 
-## Open questions
-- Should a thaw after the deadline restart a desktop that hasn't had its warning? The ticket that
-  added `thaw` says that the restart "goes ahead in that minute", but SPEC.md and rule 1 promise a
-  full warning, and the ticket doesn't set that aside. So rule 1 is kept: in
-  `freeze 2d; install A due 1h; work 2h; thaw` the replacement warns at 2h and restarts at 2h15m.
-  To restart at 2h, SPEC.md and rule 1 would need an exception.
-
 ## Rules that must always hold
 The first seven are promises of the replacement. The older scheduler breaks some of them, and
 finding where is the command's job.
