@@ -23,6 +23,7 @@ pub spec data Books {
   frozen_until: Int = 0,
   thaw_warning_ends: Int = 0,  // the usual end of the warning when a freeze was last lifted
   warned_since: Int? = none,
+  deadline_when_warned: Int? = none,  // counting the installs up to the end of that minute
   restarts: List<Restart> = [],
   due: SpecMap<Text, Int> = SpecMap(),  // the deadline that binds each pending update
 
@@ -120,11 +121,17 @@ pub spec fn Books.after_arrival(self, arrival: Arrival) -> Books {
 // An install can only bring the coming restart's deadline forward.
 pub spec fn Books.after_install(self, policy: Policy, name: Text) -> Books {
   due = @due.get(name) else return Books { ..self, is_true: false }
+  deadline = min(due, @deadline else due)
   restart_by = max(due, @now + policy.warning)
   Books {
     ..self,
     installed: @installed + [name],
-    deadline: min(due, @deadline else due),
+    deadline,
+    deadline_when_warned: if @warned_since == @now {
+      some(deadline)
+    } else {
+      @deadline_when_warned
+    },
     restart_by: min(restart_by, @restart_by else restart_by),
   }
 }
@@ -147,13 +154,24 @@ pub spec fn Books.after_response(self, policy: Policy, timed: TimedResponse) -> 
   }
 
   match timed.response {
-    :decided(:warn(_)) => Books { ..next, warned_since: @warned_since else at, is_holding: false }
-    :decided(action) => Books { ..next, warned_since: none, is_holding: action is :hold(_) }
+    :decided(:warn(_)) => Books {
+      ..next,
+      warned_since: @warned_since else at,
+      deadline_when_warned: if @warned_since is none { @deadline } else { @deadline_when_warned },
+      is_holding: false,
+    }
+    :decided(action) => Books {
+      ..next,
+      warned_since: none,
+      deadline_when_warned: none,
+      is_holding: action is :hold(_),
+    }
     :snooze_granted => Books { ..next, snoozes: @snoozes + 1, snoozed_at: at }
     :snooze_refused => next
     :restarted(restart) => Books {
       ..next,
       warned_since: none,
+      deadline_when_warned: none,
       installed: [],
       due: @due.filter((name, _) => not @installed.has(name)),
       deadline: none,
@@ -187,6 +205,7 @@ spec fn Books.fits_restart(self, at: Int, restart: Restart) -> Bool {
     and restart.situation.awake_since == @awake_since
     and restart.situation.frozen_until == @frozen_until
     and restart.situation.warned_since == @warned_since
+    and restart.situation.deadline_when_warned == @deadline_when_warned
     and restart.situation.minutes_held == @minutes_held
     and restart.situation.is_building == (@build_left > 0)
     and restart.kills_held_build == (@held_build_left > 0)
@@ -230,6 +249,7 @@ pub spec fn Books.allows_forced_restart(self, policy: Policy, at: Int) -> Bool {
     and max(since, @awake_since) + policy.warning <= at
     and @frozen_until <= at
     and not @is_snoozed(policy, since)
+    and not @has_warned_too_soon(policy)
 }
 
 // **Rule 2.** Only a restart gives the snoozes back, and a snooze has to leave room for a warning
@@ -247,6 +267,13 @@ pub spec fn Books.is_snoozed(self, policy: Policy, at: Int) -> Bool {
     and at < snoozed_at + policy.snooze
     and @deadline is some(deadline)
     and at + policy.warning < deadline
+}
+
+// **Rule 10.** An update that's installed later is no excuse for a warning that went up in a
+// snooze.
+pub spec fn Books.has_warned_too_soon(self, policy: Policy) -> Bool {
+  @warned_since is some(since)
+    and Books { ..self, deadline: @deadline_when_warned }.is_snoozed(policy, since)
 }
 
 // **Rule 5.** No snooze runs past a deadline. Only a freeze can put the warning off that long.

@@ -5,6 +5,7 @@ part proofs/desktop
 
 import ./audit { Books, audit }
 import ./decision { Situation }
+import ./harms { was_snoozed }
 import ./history { Event }
 import ./legacy
 import ./policy { Action, Minutes, Policy }
@@ -77,6 +78,11 @@ pub fn play(policy: Policy, scheduler: Scheduler, events: [Event]) -> Run {
     }
   }
 
+  // **The replacement never breaks a snooze,** by the rule that a verdict goes by.
+  claim if succeeds and scheduler is :replacement {
+    not result.restarts.any(restart => restart.is_forced and was_snoozed(policy, restart))
+  }
+
   // **The timeline is a true record under either scheduler,** and the replacement's keeps the
   // rules.
   claim if succeeds {
@@ -144,6 +150,9 @@ type Desktop {
   claim every restart in @restarts { restart.situation.now <= @situation.now }
   claim every restart in @restarts {
     if restart.is_forced and @older is none { is_fair(restart.situation, @policy.warning, @events) }
+  }
+  claim every restart in @restarts {
+    if restart.is_forced and @older is none { not was_snoozed(@policy, restart) }
   }
 
 fn Desktop.new(policy: Policy, scheduler: Scheduler) -> Desktop {

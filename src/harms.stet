@@ -32,7 +32,7 @@ spec fn was_frozen(restart: Restart) -> Bool {
 
 // A snooze had time left to run when a full warning would have had to begin. Either every deadline
 // was still to come, or the warning went up in the snooze with none near.
-spec fn was_snoozed(policy: Policy, restart: Restart) -> Bool {
+pub spec fn was_snoozed(policy: Policy, restart: Restart) -> Bool {
   now = restart.situation.now
   start = now - policy.warning
   restart.cleared.any(update => update.snoozed_at is some(at) and start - at < policy.snooze)

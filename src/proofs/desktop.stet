@@ -13,6 +13,8 @@ spec fn Desktop.agrees_with(self, books: Books) -> Bool {
     and books.awake_since == @situation.awake_since
     and books.frozen_until == @situation.frozen_until
     and books.warned_since == @situation.warned_since
+    and books.deadline_when_warned == @situation.deadline_when_warned
+    and (books.warned_since is not none or books.deadline_when_warned is none)
     and (books.warned_since is not none) == (@action is :warn(_))
     and books.restarts == @restarts
     and books.match_register(@register.pending)
@@ -37,7 +39,8 @@ spec fn Desktop.agrees_on_builds(self, current: Books) -> Bool {
 
 // A warning that a snooze covers is one that was snoozed just now, and is about to be taken down.
 spec fn Desktop.heeds_snooze(self, books: Books) -> Bool {
-  if @situation.warned_since is some(since) and books.is_snoozed(@policy, since) {
+  if @situation.warned_since is some(since) and books.is_snoozed(@policy, since)
+      or books.has_warned_too_soon(@policy) {
     books.is_snoozed(@policy, @situation.now)
   }
 }
@@ -65,6 +68,7 @@ spec fn Desktop.is_settled(self) -> Bool {
 spec fn Desktop.follows_decision(self, books: Books) -> Bool {
   (@action is :idle) == not @register.pending.any(update => update.is_installed)
     and not (@situation.warned_since is some(since) and books.is_snoozed(@policy, since))
+    and not books.has_warned_too_soon(@policy)
     and (if @action is :wait(until) { books.is_in_time(@policy, until + @policy.warning) })
     and (if @action is :warn(until) { books.is_in_time(@policy, until) })
     and (if @action is :wait(until) | :warn(until) {
