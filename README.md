@@ -20,6 +20,12 @@ That tries 15,552 histories of up to four events, and prints the shortest differ
       replacement  restarts at 2h15m
       12 histories of this kind
 
+Kinds go by the harms that each scheduler does, and by whether only the replacement loses work:
+
+    install KB1 due 4h15m; build 2h; sleep 15m
+      older        restarts at 15m              cuts the warning short
+      replacement  restarts at 30m (loses 15m)
+
 `--all` prints every difference. `--events N` and `--updates N` widen the search from four events
 and two updates. Each extra event takes about ten times as long, so six take a minute or two.
 A history in which the older scheduler grants too many snoozes needs six events, or four with
@@ -58,9 +64,10 @@ A Go process that's killed while neither scheduler is playing a history is repla
 carries on to its usual answer.
 
 ## Histories
-Separate events with lines or semicolons. `#` begins a comment. A length looks like `15m`, `2h15m`
-or `3d`, and printed times count from the start of the history. Histories are meant to be short: the
-time to replay a chain of superseding updates with no restart grows as the cube of its length.
+Separate events with lines or semicolons. A line may end in LF, CR or CR LF, and `#` begins a
+comment. A length looks like `15m`, `2h15m` or `3d`, and printed times count from the start of the
+history. Histories are meant to be short: the time to replay a chain of superseding updates with no
+restart grows as the cube of its length.
 
 | Event | What happens |
 |-|-|
@@ -117,6 +124,8 @@ is proved to pass it.
 - During a snooze, no warning begins and no restart is forced, unless the deadline is no more than a
   warning away. A snooze ends in time for a full warning before the deadline, though sleep or a
   freeze can still make the restart late.
+- It never breaks a snooze, as NOTES.md defines that. So a forced restart only follows a warning
+  that went up during a snooze if an update that was installed by that minute called for it.
 - Every installed update gets its restart. It waits past its deadline only until a freeze ends, or
   for up to one warning after a freeze is lifted, the update is installed or the desktop wakes. Each
   sleep starts the warning again, so repeated sleeps can make it late without limit.
@@ -135,8 +144,9 @@ a freeze or a build, and no longer than that calls for.
   that's only downloaded stays pending until it's installed or superseded.
 - Events are recorded at their right times. A restart counts as forced unless the developer asked
   for it, and its record has the history's own warning, sleep, freeze, snoozes and deadline. It
-  also says truly how long the restart was held, whether a build was running, and whether one that
-  it killed had run during a minute of holding.
+  also says truly what the deadline was in the warning's first minute, how long the restart was
+  held, whether a build was running, and whether one that it killed had run during a minute of
+  holding.
 - No restart that follows a thaw is charged with falling in a freeze that it lifted. One that's
   forced in the freeze before the thaw is charged, even in the same minute.
 - The scheduler is asked to decide after each download, install, granted snooze and thaw, before the
@@ -146,8 +156,9 @@ a freeze or a build, and no longer than that calls for.
 
 It's also proved that `explore` counts a history as differing exactly when its restart times do,
 that each example which it keeps does differ, and that the counts of its kinds add up to its total.
-It's only tested that `explore` tries every history, sorts each difference into the right kind, and
-prints the shortest of each.
+If any difference's record shows that only the replacement lost work, so does an example that it
+keeps. It's only tested that `explore` tries every history, sorts each difference into the right
+kind, and prints the shortest of each.
 
 **Checked on every call** to the Go register, since nothing is proved about Go. After a download, an
 install, a snooze or a restart, every entry's name, deadlines, stage, snoozes and `Superseded` mark
@@ -166,10 +177,11 @@ ignores a thaw, the options, the exit codes, and reading and printing.
   except that sleep needs five if the warning is 1m. With any hold, it has one that kills a held
   build.
 - Both schedulers' restarts, lost work and harms are compared with a minute-by-minute model. That's
-  done on generated histories, on every explored one of up to four events under a small policy, and
-  on every three steps, from a list of 13, that follow the last snooze. With a hold, the minutes
-  held are compared too: on generated histories, on every explored one of up to three events, and on
-  every three steps, from another 13, that follow a minute of holding. The generated histories have
-  thaws, and so does a search of every two steps before a thaw and one after it, from a list of 9.
+  done on generated histories, on every explored one of up to four events under a small policy, on
+  every three steps, from a list of 13, that follow the last snooze, and on 720 timings of an
+  install and its deadline around a warning in a snooze. With a hold, the minutes held are compared
+  too: on generated histories, on every explored one of up to three events, and on every three
+  steps, from another 13, that follow a minute of holding. The generated histories have thaws, and
+  so does a search of every two steps before a thaw and one after it, from a list of 9.
 - The explored histories are compared with a search of every list of events, for up to four events
   with two updates, with and without a hold, and three with three.
