@@ -201,13 +201,13 @@ spec fn Books.fits_restart(self, at: Int, restart: Restart) -> Bool {
   was_asked_for = @request is some(:restart)
   restart.is_forced == not was_asked_for
     and @request is not some(:snooze)
-    and restart.situation.now == at
-    and restart.situation.awake_since == @awake_since
-    and restart.situation.frozen_until == @frozen_until
-    and restart.situation.warned_since == @warned_since
-    and restart.situation.deadline_when_warned == @deadline_when_warned
-    and restart.situation.minutes_held == @minutes_held
-    and restart.situation.is_building == (@build_left > 0)
+    and restart.at == at
+    and restart.awake_since == @awake_since
+    and restart.frozen_until == @frozen_until
+    and restart.warned_since == @warned_since
+    and restart.deadline_when_warned == @deadline_when_warned
+    and restart.minutes_held == @minutes_held
+    and restart.kills_build == (@build_left > 0)
     and restart.kills_held_build == (@held_build_left > 0)
     and restart.cleared.all(update => update.is_installed)
     and @match_coming_restart(restart.cleared)

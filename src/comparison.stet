@@ -29,9 +29,7 @@ pub fn Comparison.differs(self) -> Bool {
   // They agree if they restart equally often, and each time in the same minute.
   claim result
     == not (@older.restarts.size == @replacement.restarts.size
-      and every i, restart in @older.restarts {
-        restart.situation.now == @replacement.restarts[i].situation.now
-      })
+      and every i, restart in @older.restarts { restart.at == @replacement.restarts[i].at })
 
   @older.restart_times() != @replacement.restart_times()
 }

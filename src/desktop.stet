@@ -16,12 +16,19 @@ pub type Scheduler = older | replacement
 
 pub data TimedEvent { at: Int, event: Event }
 
+// All that a restart is judged by, as it stood just beforehand.
 pub data Restart {
+  at: Int,
   is_forced: Bool,
-  situation: Situation,
+  warned_since: Int?,
+  deadline_when_warned: Int?,
+  awake_since: Int,
+  frozen_until: Int,
+  minutes_held: Int,
   cleared: List<Update>,
-  lost_work: Int,          // the minutes that unfinished builds had run for
-  kills_held_build: Bool,  // one of them had run during a minute of holding
+  kills_build: Bool,
+  kills_held_build: Bool,  // one that had run during a minute of holding
+  lost_work: Int,          // the minutes that the killed builds had run for
 }
 
 pub type Response = decided(Action) | snooze_granted | snooze_refused | restarted(Restart)
@@ -36,7 +43,7 @@ pub data Run {
   left_pending: List<Update>,
 }
 
-pub fn Run.restart_times(self) -> List<Int> { @restarts.map(restart => restart.situation.now) }
+pub fn Run.restart_times(self) -> List<Int> { @restarts.map(restart => restart.at) }
 
 pub fn Run.loses_work(self) -> Bool { @restarts.any(restart => restart.lost_work > 0) }
 
@@ -44,14 +51,12 @@ pub fn Run.loses_work(self) -> Bool { @restarts.any(restart => restart.lost_work
 pub data StuckScheduler {}
 
 // The warning was up for a full period, none of which was asleep, and no freeze was in force.
-spec fn is_fair(restart: Situation, warning: Int, events: [TimedEvent]) -> Bool {
-  restart.warned_since is some(since)
-    and since + warning <= restart.now
-    and every index, timed in events {
-      timed.at >= restart.now
-        or is_over_by(timed, restart.now - warning, restart.now)
-        or timed.event is :freeze(_) and is_lifted_by(events, index, restart.now)
-    }
+spec fn is_fair(at: Int, warned_since: Int?, warning: Int, events: [TimedEvent]) -> Bool {
+  warned_since is some(since) and since + warning <= at and every index, timed in events {
+    timed.at >= at
+      or is_over_by(timed, at - warning, at)
+      or timed.event is :freeze(_) and is_lifted_by(events, index, at)
+  }
 }
 
 // If the event is a sleep it has ended by `awake`, and if it's a freeze it has run out by `clear`.
@@ -74,7 +79,9 @@ pub fn play(policy: Policy, scheduler: Scheduler, events: [Event]) -> Run {
   claim if succeeds { result.events.map(timed => timed.event) == events }
   claim if succeeds and scheduler is :replacement {
     every restart in result.restarts {
-      if restart.is_forced { is_fair(restart.situation, policy.warning, result.events) }
+      if restart.is_forced {
+        is_fair(restart.at, restart.warned_since, policy.warning, result.events)
+      }
     }
   }
 
@@ -147,9 +154,11 @@ type Desktop {
     is_over_by(timed, @situation.awake_since, @situation.frozen_until)
       or timed.event is :freeze(_) and is_lifted_by(@events, index, @situation.frozen_until)
   }
-  claim every restart in @restarts { restart.situation.now <= @situation.now }
+  claim every restart in @restarts { restart.at <= @situation.now }
   claim every restart in @restarts {
-    if restart.is_forced and @older is none { is_fair(restart.situation, @policy.warning, @events) }
+    if restart.is_forced and @older is none {
+      is_fair(restart.at, restart.warned_since, @policy.warning, @events)
+    }
   }
   claim every restart in @restarts {
     if restart.is_forced and @older is none { not was_snoozed(@policy, restart) }
@@ -347,7 +356,10 @@ fn Desktop.start_build(edit self, minutes: Minutes) {
 }
 
 fn Desktop.restart(edit self, is_forced: Bool) {
-  proved require if is_forced and @older is none { is_fair(@situation, @policy.warning, @events) }
+  proved require if is_forced and @older is none {
+    is_fair(@situation.now, @situation.warned_since, @policy.warning, @events)
+  }
+
   proved require @agrees_with(@books())
   proved require if is_forced {
     @books().request is none
@@ -367,7 +379,20 @@ fn Desktop.restart(edit self, is_forced: Bool) {
   lost_work = @builds.filter(build => awake < build.ends).sum(build => awake - build.started)
   kills_held_build = awake < @held_builds_end
   cleared = @register.record_restart()
-  restart = Restart { is_forced, situation: @situation, cleared, lost_work, kills_held_build }
+  restart = Restart {
+    at: @situation.now,
+    is_forced,
+    warned_since: @situation.warned_since,
+    deadline_when_warned: @situation.deadline_when_warned,
+    awake_since: @situation.awake_since,
+    frozen_until: @situation.frozen_until,
+    minutes_held: @situation.minutes_held,
+    cleared,
+    kills_build: @situation.is_building,
+    kills_held_build,
+    lost_work,
+  }
+
   @restarts.push(restart)
   @respond(:restarted(restart))
 

@@ -70,7 +70,7 @@ test "a warning that a freeze took down starts again at the thaw" {
 fn conduct(rules: Policy, scheduler: Scheduler, events: [Event]) -> List<(Int, Response)> {
   play(rules, scheduler, events).responses.map(timed => {
     var response = timed.response
-    if edit response is :restarted(restart) { restart.situation.frozen_until = 0 }
+    if edit response is :restarted(restart) { restart.frozen_until = 0 }
     (timed.at, response)
   })
 }

@@ -20,39 +20,35 @@ pub table Harm      | words: Str {
 // that one slip can't change both.
 
 spec fn was_warned_in_full(policy: Policy, restart: Restart) -> Bool {
-  start = restart.situation.now - policy.warning
-  restart.situation.warned_since is some(since)
-    and since <= start
-    and restart.situation.awake_since <= start
+  start = restart.at - policy.warning
+  restart.warned_since is some(since) and since <= start and restart.awake_since <= start
 }
 
-spec fn was_frozen(restart: Restart) -> Bool {
-  restart.situation.frozen_until > restart.situation.now
-}
+spec fn was_frozen(restart: Restart) -> Bool { restart.frozen_until > restart.at }
 
 // A snooze had time left to run when a full warning would have had to begin. Either every deadline
 // was still to come, or the warning went up in the snooze with none near.
 pub spec fn was_snoozed(policy: Policy, restart: Restart) -> Bool {
-  now = restart.situation.now
+  now = restart.at
   start = now - policy.warning
   restart.cleared.any(update => update.snoozed_at is some(at) and start - at < policy.snooze)
     and restart.cleared.any(update => update.is_installed)
     and (restart.cleared.all(update => not update.is_installed or now < update.due())
-      or restart.situation.warned_since is some(since)
+      or restart.warned_since is some(since)
         and restart.cleared.any(
           update => update.snoozed_at is some(at) and since - at < policy.snooze
         )
-        and restart.situation.deadline_when_warned is some(deadline)
+        and restart.deadline_when_warned is some(deadline)
         and deadline - since > policy.warning)
 }
 
 // A build was running, there was allowance left, and no deadline was within a warning.
 spec fn could_have_held(policy: Policy, restart: Restart) -> Bool {
-  restart.situation.is_building
-    and policy.hold - restart.situation.minutes_held >= 1
+  restart.kills_build
+    and policy.hold - restart.minutes_held >= 1
     and restart.cleared.any(update => update.is_installed)
     and every update in restart.cleared {
-      if update.is_installed { update.due() - restart.situation.now > policy.warning }
+      if update.is_installed { update.due() - restart.at > policy.warning }
     }
 }
 
@@ -87,7 +83,7 @@ pub fn harms_in(policy: Policy, run: Run) -> List<Harm> {
   claim result.has(:missed_deadline)
     == (run.left_pending.any(update => update.is_installed)
       or any restart in run.restarts, update in restart.cleared {
-        update.is_installed and restart.situation.now > update.due()
+        update.is_installed and restart.at > update.due()
       })
 
   Harm.all.filter(harm => {
@@ -111,7 +107,7 @@ fn restart_does(policy: Policy, restart: Restart, harm: Harm) -> Bool {
     :killed_held_build => restart.is_forced and restart.kills_held_build
     :extra_snooze => snoozes_used(restart.cleared) > policy.max_snoozes
     :missed_deadline =>
-      restart_deadline(restart.cleared) is some(deadline) and restart.situation.now > deadline
+      restart_deadline(restart.cleared) is some(deadline) and restart.at > deadline
   }
 }
 
@@ -127,8 +123,8 @@ fn ending_does(policy: Policy, run: Run, harm: Harm) -> Bool {
 
 // How long the warning had been on the screen, with no sleep, when the desktop restarted.
 pub fn minutes_warned(restart: Restart) -> Int {
-  since = restart.situation.warned_since else return 0
-  restart.situation.now - max(since, restart.situation.awake_since)
+  since = restart.warned_since else return 0
+  restart.at - max(since, restart.awake_since)
 }
 
 fn is_short_warning(policy: Policy, restart: Restart) -> Bool {
@@ -136,7 +132,7 @@ fn is_short_warning(policy: Policy, restart: Restart) -> Bool {
 }
 
 fn is_in_freeze(restart: Restart) -> Bool {
-  restart.is_forced and restart.situation.now < restart.situation.frozen_until
+  restart.is_forced and restart.at < restart.frozen_until
 }
 
 // A snooze puts off the warning, so it promises its own length and then a full warning. The restart
@@ -145,21 +141,21 @@ fn breaks_snooze(policy: Policy, restart: Restart) -> Bool {
   restart.is_forced
     and last_snooze(restart.cleared) is some(snoozed_at)
     and restart_deadline(restart.cleared) is some(deadline)
-    and restart.situation.now < snoozed_at + policy.snooze + policy.warning
-    and (restart.situation.now < deadline or is_warned_too_soon(policy, restart, snoozed_at))
+    and restart.at < snoozed_at + policy.snooze + policy.warning
+    and (restart.at < deadline or is_warned_too_soon(policy, restart, snoozed_at))
 }
 
 fn is_warned_too_soon(policy: Policy, restart: Restart, snoozed_at: Int) -> Bool {
-  restart.situation.warned_since is some(since)
-    and restart.situation.deadline_when_warned is some(deadline)
+  restart.warned_since is some(since)
+    and restart.deadline_when_warned is some(deadline)
     and since < min(snoozed_at + policy.snooze, deadline - policy.warning)
 }
 
 // The policy called for a hold instead.
 fn ignores_build(policy: Policy, restart: Restart) -> Bool {
   restart.is_forced
-    and restart.situation.is_building
-    and restart.situation.minutes_held < policy.hold
+    and restart.kills_build
+    and restart.minutes_held < policy.hold
     and restart_deadline(restart.cleared) is some(deadline)
-    and restart.situation.now + policy.warning < deadline
+    and restart.at + policy.warning < deadline
 }

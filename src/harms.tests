@@ -182,7 +182,7 @@ fn expect_early_restart_explained(rules: Policy, events: [Event]) {
   older = desktop.play(rules, :older, events)
   replacement = desktop.play(rules, :replacement, events)
   first = older.restarts.first() else return
-  now = first.situation.now
+  now = first.at
   if replacement.restart_times().any(time => time <= now) { return }
   if snooze_answers(older, now) != snooze_answers(replacement, now) { return }
 

@@ -232,11 +232,11 @@ fn expect_one_as_modeled(rules: Policy, scheduler: Scheduler, events: [Event]) {
 
   run = desktop.play(rules, scheduler, events)
   outcomes = run.restarts.map(restart => Outcome {
-    at: restart.situation.now,
+    at: restart.at,
     is_forced: restart.is_forced,
     cleared: restart.cleared.map(update => update.name),
     lost_work: restart.lost_work,
-    held_for: restart.situation.minutes_held,
+    held_for: restart.minutes_held,
   })
 
   expect outcomes == model.restarts

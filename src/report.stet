@@ -46,7 +46,7 @@ fn verdict(label: Str, policy: Policy, run: Run) -> List<Text> {
 }
 
 fn time_and_loss(restart: Restart) -> Text {
-  time = span.show(restart.situation.now)
+  time = span.show(restart.at)
   if restart.lost_work > 0 { "{time} (loses {span.show(restart.lost_work)})" } else { time }
 }
 
