@@ -204,8 +204,8 @@ spec fn Books.fits_restart(self, at: Int, restart: Restart) -> Bool {
     and restart.at == at
     and restart.awake_since == @awake_since
     and restart.frozen_until == @frozen_until
-    and restart.warned_since == @warned_since
-    and restart.deadline_when_warned == @deadline_when_warned
+    and restart.warning?.since == @warned_since
+    and restart.warning?.deadline == @deadline_when_warned
     and restart.minutes_held == @minutes_held
     and restart.kills_build == (@build_left > 0)
     and restart.kills_held_build == (@held_build_left > 0)

@@ -12,9 +12,6 @@ pub data Situation {
   warned_since: Int? = none,  // when the warning that's on the screen appeared
   is_building: Bool = false,  // a build is running, though not how long it needs
   minutes_held: Int = 0,      // how much of the coming restart's hold allowance has been used
-
-  // The earliest that binds an update which was installed in or before the warning's first minute.
-  deadline_when_warned: Int? = none,
 }
 
 pub fn decide(policy: Policy, pending: [Update], situation: Situation) -> Action {

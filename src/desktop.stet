@@ -16,12 +16,15 @@ pub type Scheduler = older | replacement
 
 pub data TimedEvent { at: Int, event: Event }
 
+// A warning that's on the screen. Its deadline is the earliest that binds an update which was
+// installed in or before its first minute, and shows whether it had to go up when it did.
+pub data Warning { since: Int, deadline: Int? }
+
 // All that a restart is judged by, as it stood just beforehand.
 pub data Restart {
   at: Int,
   is_forced: Bool,
-  warned_since: Int?,
-  deadline_when_warned: Int?,
+  warning: Warning?,
   awake_since: Int,
   frozen_until: Int,
   minutes_held: Int,
@@ -51,10 +54,10 @@ pub fn Run.loses_work(self) -> Bool { @restarts.any(restart => restart.lost_work
 pub data StuckScheduler {}
 
 // The warning was up for a full period, none of which was asleep, and no freeze was in force.
-spec fn is_fair(at: Int, warned_since: Int?, warning: Int, events: [TimedEvent]) -> Bool {
-  warned_since is some(since) and since + warning <= at and every index, timed in events {
+spec fn is_fair(at: Int, warning: Warning?, period: Int, events: [TimedEvent]) -> Bool {
+  warning is some(shown) and shown.since + period <= at and every index, timed in events {
     timed.at >= at
-      or is_over_by(timed, at - warning, at)
+      or is_over_by(timed, at - period, at)
       or timed.event is :freeze(_) and is_lifted_by(events, index, at)
   }
 }
@@ -80,7 +83,7 @@ pub fn play(policy: Policy, scheduler: Scheduler, events: [Event]) -> Run {
   claim if succeeds and scheduler is :replacement {
     every restart in result.restarts {
       if restart.is_forced {
-        is_fair(restart.at, restart.warned_since, policy.warning, result.events)
+        is_fair(restart.at, restart.warning, policy.warning, result.events)
       }
     }
   }
@@ -109,7 +112,7 @@ pub fn play(policy: Policy, scheduler: Scheduler, events: [Event]) -> Run {
   var desktop = Desktop(policy, scheduler)
   for event in events {
     invariant desktop.policy == policy and (desktop.older is none) == (scheduler is :replacement)
-    invariant desktop.is_settled() and desktop.books().next_event_at == desktop.situation.now
+    invariant desktop.is_settled() and desktop.books().next_event_at == desktop.now
 
     desktop.apply(event)
   }
@@ -136,8 +139,12 @@ type Desktop {
   policy: Policy,
   register: Register,
   older: legacy.Scheduler?,  // none if the replacement decides
-  situation: Situation = Situation { now: 0 },
+  now: Int = 0,
+  awake_since: Int = 0,
+  frozen_until: Int = 0,
   action: Action = :idle,
+  warning: Warning? = none,
+  minutes_held: Int = 0,
   minutes_asleep: Int = 0,
   builds: List<Build> = [],
   builds_end: Int = 0,       // the minutes awake by which they'll all have finished
@@ -149,15 +156,15 @@ type Desktop {
   claim every method {
     @policy == old @policy and (@older is none) == old (@older is none)
   }
-  claim @situation.awake_since <= @situation.now
+  claim @awake_since <= @now
   claim every index, timed in @events {
-    is_over_by(timed, @situation.awake_since, @situation.frozen_until)
-      or timed.event is :freeze(_) and is_lifted_by(@events, index, @situation.frozen_until)
+    is_over_by(timed, @awake_since, @frozen_until)
+      or timed.event is :freeze(_) and is_lifted_by(@events, index, @frozen_until)
   }
-  claim every restart in @restarts { restart.at <= @situation.now }
+  claim every restart in @restarts { restart.at <= @now }
   claim every restart in @restarts {
     if restart.is_forced and @older is none {
-      is_fair(restart.at, restart.warned_since, @policy.warning, @events)
+      is_fair(restart.at, restart.warning, @policy.warning, @events)
     }
   }
   claim every restart in @restarts {
@@ -176,10 +183,10 @@ fn Desktop.new(policy: Policy, scheduler: Scheduler) -> Desktop {
 }
 
 fn Desktop.apply(edit self, event: Event) {
-  proved require @is_settled() and @books().next_event_at == @situation.now
-  claim if succeeds { @is_settled() and @books().next_event_at == @situation.now }
+  proved require @is_settled() and @books().next_event_at == @now
+  claim if succeeds { @is_settled() and @books().next_event_at == @now }
   claim if succeeds {
-    @events == old @events + [TimedEvent { at: old @situation.now, event }]
+    @events == old @events + [TimedEvent { at: old @now, event }]
   }
 
   // The Go scheduler keeps state, so it has to see each change to the register before the next.
@@ -196,7 +203,7 @@ fn Desktop.apply(edit self, event: Event) {
   // A thaw is acted on before the next event, even one in the same minute.
   claim if succeeds and event is :thaw { Desktop.consult called }
 
-  now = @situation.now
+  now = @now
   @begin(event)
   match event {
     :download(arrival) => {
@@ -207,9 +214,7 @@ fn Desktop.apply(edit self, event: Event) {
     }
     :install(name) => {
       @register.install(name, now)
-      if @situation.warned_since == now {
-        @situation.deadline_when_warned = restart_deadline(@register.pending)
-      }
+      if @warning?.since == now { @put_up_warning() }
 
       prove @books().match_coming_restart(@register.pending)
       prove @books().match_register(@register.pending)
@@ -233,23 +238,20 @@ fn Desktop.apply(edit self, event: Event) {
 }
 
 // Records the event. A sleep, a freeze or a thaw takes effect in the same step, so that the record
-// and the situation always agree.
+// and the state always agree.
 fn Desktop.begin(edit self, event: Event) {
   proved require @is_ready()
-  claim @books()
-    == (old self).books().after_event(@policy, TimedEvent { at: old @situation.now, event })
+  claim @books() == (old self).books().after_event(@policy, TimedEvent { at: old @now, event })
 
-  now = @situation.now
+  now = @now
   @events.push(TimedEvent { at: now, event })
-  if event is :freeze(minutes) {
-    @situation.frozen_until = max(@situation.frozen_until, now + minutes)
-  }
+  if event is :freeze(minutes) { @frozen_until = max(@frozen_until, now + minutes) }
 
-  if event is :thaw { @situation.frozen_until = min(@situation.frozen_until, now) }
+  if event is :thaw { @frozen_until = min(@frozen_until, now) }
 
   if event is :sleep(minutes) {
-    @situation.now += minutes
-    @situation.awake_since = @situation.now
+    @now += minutes
+    @awake_since = @now
     @minutes_asleep += minutes
   }
 }
@@ -257,7 +259,7 @@ fn Desktop.begin(edit self, event: Event) {
 // Whatever falls due at `end` itself happens before the next event.
 fn Desktop.work_until(edit self, end: Int) {
   proved require @is_settled()
-  claim if succeeds { @is_settled() and @situation.now == end }
+  claim if succeeds { @is_settled() and @now == end }
   claim @is_same_event(old self)
 
   while @next_decision_at() is some(until) and until <= end {
@@ -281,21 +283,20 @@ fn Desktop.next_decision_at(self) -> Int? {
 
 // The desktop is awake until `time`, and the scheduler's answer stands.
 fn Desktop.advance_to(edit self, time: Int) {
-  require time >= @situation.now
+  require time >= @now
 
-  if @action is :hold(_) and time > @situation.now {
-    @situation.minutes_held += time - @situation.now
+  if @action is :hold(_) and time > @now {
+    @minutes_held += time - @now
     @held_builds_end = @builds_end
   }
 
-  @situation.now = time
-  @situation.is_building = @minutes_awake() < @builds_end
+  @now = time
 }
 
 // Asks the scheduler what to do, and does it.
 fn Desktop.consult(edit self) {
   proved require @is_ready()
-  claim if succeeds { @is_settled() and @situation.now == old @situation.now }
+  claim if succeeds { @is_settled() and @now == old @now }
   claim @is_same_event(old self)
   claim if succeeds { Desktop.decide called }
   claim if succeeds {
@@ -310,41 +311,50 @@ fn Desktop.consult(edit self) {
 
   match action {
     :idle => {}
-    :wait(until) | :hold(until) | :warn(until) => if until <= @situation.now {
-      fail StuckScheduler {}
-    }
+    :wait(until) | :hold(until) | :warn(until) => if until <= @now { fail StuckScheduler {} }
     :restart => fail StuckScheduler {}
   }
 
-  if action is not :warn(_) {
-    @situation.warned_since = none
-    @situation.deadline_when_warned = none
-  } else if @situation.warned_since is none {
-    @situation.warned_since = @situation.now
-    @situation.deadline_when_warned = restart_deadline(@register.pending)
-  }
+  if action is not :warn(_) { @warning = none } else if @warning is none { @put_up_warning() }
 
   if action != @action { @respond(:decided(action)) }
   @action = action
 }
 
+// An install in the warning's first minute puts it up again, so that its deadline counts too.
+fn Desktop.put_up_warning(edit self) {
+  @warning = Warning { since: @now, deadline: restart_deadline(@register.pending) }
+}
+
+// What the replacement is told.
+fn Desktop.situation(self) -> Situation {
+  Situation {
+    now: @now,
+    awake_since: @awake_since,
+    frozen_until: @frozen_until,
+    warned_since: @warning?.since,
+    is_building: @minutes_awake() < @builds_end,
+    minutes_held: @minutes_held,
+  }
+}
+
 fn Desktop.decide(edit self) -> Action {
-  if edit @older is some(older) { return older.decide(@situation.now) }
-  decision.decide(@policy, @register.pending, @situation)
+  if edit @older is some(older) { return older.decide(@now) }
+  decision.decide(@policy, @register.pending, @situation())
 }
 
 fn Desktop.may_snooze(edit self) -> Bool {
-  if edit @older is some(older) { return older.may_snooze(@situation.now) }
-  decision.may_snooze(@policy, @register.pending, @situation)
+  if edit @older is some(older) { return older.may_snooze(@now) }
+  decision.may_snooze(@policy, @register.pending, @situation())
 }
 
 fn Desktop.snooze(edit self) {
   proved require @agrees_with(@books()) and @books().request is some(:snooze)
   claim if succeeds { @is_ready() }
-  claim @is_same_event(old self) and @situation == old @situation
+  claim @is_same_event(old self) and @now == old @now
 
   if not @may_snooze() { return @respond(:snooze_refused) }
-  @register.record_snooze(@situation.now)
+  @register.record_snooze(@now)
   @respond(:snooze_granted)
 }
 
@@ -352,12 +362,11 @@ fn Desktop.start_build(edit self, minutes: Minutes) {
   started = @minutes_awake()
   @builds.push(Build { started, ends: started + minutes })
   @builds_end = max(@builds_end, started + minutes)
-  @situation.is_building = true
 }
 
 fn Desktop.restart(edit self, is_forced: Bool) {
   proved require if is_forced and @older is none {
-    is_fair(@situation.now, @situation.warned_since, @policy.warning, @events)
+    is_fair(@now, @warning, @policy.warning, @events)
   }
 
   proved require @agrees_with(@books())
@@ -368,27 +377,26 @@ fn Desktop.restart(edit self, is_forced: Bool) {
   }
 
   proved require if is_forced and @older is none {
-    @books().allows_forced_restart(@policy, @situation.now)
-      and not @books().awake_until(@situation.now).protects_build(@policy)
+    @books().allows_forced_restart(@policy, @now)
+      and not @books().awake_until(@now).protects_build(@policy)
   }
 
   claim if succeeds { @is_ready() }
-  claim @is_same_event(old self) and @situation.now == old @situation.now
+  claim @is_same_event(old self) and @now == old @now
 
   awake = @minutes_awake()
   lost_work = @builds.filter(build => awake < build.ends).sum(build => awake - build.started)
   kills_held_build = awake < @held_builds_end
   cleared = @register.record_restart()
   restart = Restart {
-    at: @situation.now,
+    at: @now,
     is_forced,
-    warned_since: @situation.warned_since,
-    deadline_when_warned: @situation.deadline_when_warned,
-    awake_since: @situation.awake_since,
-    frozen_until: @situation.frozen_until,
-    minutes_held: @situation.minutes_held,
+    warning: @warning,
+    awake_since: @awake_since,
+    frozen_until: @frozen_until,
+    minutes_held: @minutes_held,
     cleared,
-    kills_build: @situation.is_building,
+    kills_build: awake < @builds_end,
     kills_held_build,
     lost_work,
   }
@@ -399,21 +407,19 @@ fn Desktop.restart(edit self, is_forced: Bool) {
   @builds.clear()
   @builds_end = 0
   @held_builds_end = 0
-  @situation.is_building = false
-  @situation.minutes_held = 0
-  @situation.warned_since = none
-  @situation.deadline_when_warned = none
+  @minutes_held = 0
+  @warning = none
   @action = :idle
 }
 
-fn Desktop.minutes_awake(self) -> Int { @situation.now - @minutes_asleep }
+fn Desktop.minutes_awake(self) -> Int { @now - @minutes_asleep }
 
 fn Desktop.respond(edit self, take response: Response) {
   claim @books() == (old self).books().after_response(@policy, TimedResponse {
-    at: @situation.now,
+    at: @now,
     events_begun: @events.size,
     response: old response,
   })
 
-  @responses.push(TimedResponse { at: @situation.now, events_begun: @events.size, response })
+  @responses.push(TimedResponse { at: @now, events_begun: @events.size, response })
 }

@@ -21,7 +21,7 @@ pub table Harm      | words: Str {
 
 spec fn was_warned_in_full(policy: Policy, restart: Restart) -> Bool {
   start = restart.at - policy.warning
-  restart.warned_since is some(since) and since <= start and restart.awake_since <= start
+  restart.warning?.since is some(since) and since <= start and restart.awake_since <= start
 }
 
 spec fn was_frozen(restart: Restart) -> Bool { restart.frozen_until > restart.at }
@@ -34,11 +34,11 @@ pub spec fn was_snoozed(policy: Policy, restart: Restart) -> Bool {
   restart.cleared.any(update => update.snoozed_at is some(at) and start - at < policy.snooze)
     and restart.cleared.any(update => update.is_installed)
     and (restart.cleared.all(update => not update.is_installed or now < update.due())
-      or restart.warned_since is some(since)
+      or restart.warning?.since is some(since)
         and restart.cleared.any(
           update => update.snoozed_at is some(at) and since - at < policy.snooze
         )
-        and restart.deadline_when_warned is some(deadline)
+        and restart.warning?.deadline is some(deadline)
         and deadline - since > policy.warning)
 }
 
@@ -123,7 +123,7 @@ fn ending_does(policy: Policy, run: Run, harm: Harm) -> Bool {
 
 // How long the warning had been on the screen, with no sleep, when the desktop restarted.
 pub fn minutes_warned(restart: Restart) -> Int {
-  since = restart.warned_since else return 0
+  since = restart.warning?.since else return 0
   restart.at - max(since, restart.awake_since)
 }
 
@@ -146,8 +146,8 @@ fn breaks_snooze(policy: Policy, restart: Restart) -> Bool {
 }
 
 fn is_warned_too_soon(policy: Policy, restart: Restart, snoozed_at: Int) -> Bool {
-  restart.warned_since is some(since)
-    and restart.deadline_when_warned is some(deadline)
+  restart.warning?.since is some(since)
+    and restart.warning?.deadline is some(deadline)
     and since < min(snoozed_at + policy.snooze, deadline - policy.warning)
 }
 

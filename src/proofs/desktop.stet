@@ -9,49 +9,47 @@ spec fn Desktop.agrees_with(self, books: Books) -> Bool {
     and (books.is_fair or @older is not none)
     and books.events_begun == @events.size
     and (@responses.last() is none or @responses[@responses.size - 1].events_begun <= @events.size)
-    and books.now <= @situation.now
-    and books.awake_since == @situation.awake_since
-    and books.frozen_until == @situation.frozen_until
-    and books.warned_since == @situation.warned_since
-    and books.deadline_when_warned == @situation.deadline_when_warned
-    and (books.warned_since is not none or books.deadline_when_warned is none)
+    and books.now <= @now
+    and books.awake_since == @awake_since
+    and books.frozen_until == @frozen_until
+    and books.warned_since == @warning?.since
+    and books.deadline_when_warned == @warning?.deadline
     and (books.warned_since is not none) == (@action is :warn(_))
     and books.restarts == @restarts
     and books.match_register(@register.pending)
-    and @agrees_on_builds(books.awake_until(@situation.now))
+    and @agrees_on_builds(books.awake_until(@now))
     and (@older is not none
       or @heeds_snooze(books)
         and @can_warn_in_time(books)
-        and books.allows_minutes_until(@policy, @situation.now)
-        and books.allows_delay_until(@policy, @situation.now))
+        and books.allows_minutes_until(@policy, @now)
+        and books.allows_delay_until(@policy, @now))
 }
 
 // The desktop times its builds by the minutes spent awake, and the books count them down.
 spec fn Desktop.agrees_on_builds(self, current: Books) -> Bool {
-  awake = @situation.now - @minutes_asleep
+  awake = @now - @minutes_asleep
   awake >= 0
     and current.is_holding == (@action is :hold(_))
-    and current.minutes_held == @situation.minutes_held
+    and current.minutes_held == @minutes_held
     and current.build_left == max(@builds_end - awake, 0)
     and current.held_build_left == max(@held_builds_end - awake, 0)
-    and @situation.is_building == (current.build_left > 0)
 }
 
 // A warning that a snooze covers is one that was snoozed just now, and is about to be taken down.
 spec fn Desktop.heeds_snooze(self, books: Books) -> Bool {
-  if @situation.warned_since is some(since) and books.is_snoozed(@policy, since)
+  if @warning?.since is some(since) and books.is_snoozed(@policy, since)
       or books.has_warned_too_soon(@policy) {
-    books.is_snoozed(@policy, @situation.now)
+    books.is_snoozed(@policy, @now)
   }
 }
 
 // The warning that's up, or else one that began now, would end in time.
 spec fn Desktop.can_warn_in_time(self, books: Books) -> Bool {
-  start = max(@situation.warned_since else @situation.now, @situation.awake_since)
+  start = max(@warning?.since else @now, @awake_since)
   (books.restart_by is none) == (books.deadline is none)
     and (books.restart_by else 0) >= (books.deadline else 0)
-    and (@situation.warned_since else @situation.now) <= @situation.now
-    and books.is_in_time(@policy, @situation.now)
+    and (@warning?.since else @now) <= @now
+    and books.is_in_time(@policy, @now)
     and books.is_in_time(@policy, start + @policy.warning)
 }
 
@@ -67,16 +65,16 @@ spec fn Desktop.is_settled(self) -> Bool {
 // as its action stands. It has a reason for all of that delay.
 spec fn Desktop.follows_decision(self, books: Books) -> Bool {
   (@action is :idle) == not @register.pending.any(update => update.is_installed)
-    and not (@situation.warned_since is some(since) and books.is_snoozed(@policy, since))
+    and not (@warning?.since is some(since) and books.is_snoozed(@policy, since))
     and not books.has_warned_too_soon(@policy)
     and (if @action is :wait(until) { books.is_in_time(@policy, until + @policy.warning) })
     and (if @action is :warn(until) { books.is_in_time(@policy, until) })
     and (if @action is :wait(until) | :warn(until) {
-      @situation.now < until and books.allows_delay_until(@policy, until)
+      @now < until and books.allows_delay_until(@policy, until)
     })
     and (if @action is :warn(_) { not books.protects_build(@policy) })
     and (if @action is :hold(until) {
-      books.allows_hold(@policy, until) and @situation.now < until and @situation.is_building
+      books.allows_hold(@policy, until) and @now < until and @now - @minutes_asleep < @builds_end
     })
 }
 
