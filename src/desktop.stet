@@ -4,6 +4,7 @@
 part proofs/desktop
 
 import ./audit { Books, audit }
+import ./builds { Builds }
 import ./decision { Situation }
 import ./harms { was_snoozed }
 import ./history { Event }
@@ -132,9 +133,6 @@ pub fn play(policy: Policy, scheduler: Scheduler, events: [Event]) -> Run {
   }
 }
 
-// A build stands still during sleep, so it's timed by the minutes spent awake.
-data Build { started: Int, ends: Int }
-
 type Desktop {
   policy: Policy,
   register: Register,
@@ -145,10 +143,7 @@ type Desktop {
   action: Action = :idle,
   warning: Warning? = none,
   minutes_held: Int = 0,
-  minutes_asleep: Int = 0,
-  builds: List<Build> = [],
-  builds_end: Int = 0,       // the minutes awake by which they'll all have finished
-  held_builds_end: Int = 0,  // the same, for those that have run during a minute of holding
+  builds: Builds = Builds(),
   events: List<TimedEvent> = [],
   responses: List<TimedResponse> = [],
   restarts: List<Restart> = [],
@@ -226,7 +221,7 @@ fn Desktop.apply(edit self, event: Event) {
 
     // The older scheduler never hears of a build.
     :build(minutes) => {
-      @start_build(minutes)
+      @builds.start(minutes)
       if @older is not none { return }
     }
 
@@ -252,7 +247,6 @@ fn Desktop.begin(edit self, event: Event) {
   if event is :sleep(minutes) {
     @now += minutes
     @awake_since = @now
-    @minutes_asleep += minutes
   }
 }
 
@@ -276,7 +270,7 @@ fn Desktop.work_until(edit self, end: Int) {
 fn Desktop.next_decision_at(self) -> Int? {
   match @action {
     :wait(until) | :warn(until) => until
-    :hold(until) => min(until, @builds_end + @minutes_asleep)
+    :hold(until) => min(until, @now + @builds.minutes_left())
     :idle | :restart => none
   }
 }
@@ -285,11 +279,9 @@ fn Desktop.next_decision_at(self) -> Int? {
 fn Desktop.advance_to(edit self, time: Int) {
   require time >= @now
 
-  if @action is :hold(_) and time > @now {
-    @minutes_held += time - @now
-    @held_builds_end = @builds_end
-  }
-
+  is_holding = @action is :hold(_)
+  if is_holding { @minutes_held += time - @now }
+  @builds.run_for(time - @now, is_holding)
   @now = time
 }
 
@@ -333,7 +325,7 @@ fn Desktop.situation(self) -> Situation {
     awake_since: @awake_since,
     frozen_until: @frozen_until,
     warned_since: @warning?.since,
-    is_building: @minutes_awake() < @builds_end,
+    is_building: @builds.is_running(),
     minutes_held: @minutes_held,
   }
 }
@@ -358,12 +350,6 @@ fn Desktop.snooze(edit self) {
   @respond(:snooze_granted)
 }
 
-fn Desktop.start_build(edit self, minutes: Minutes) {
-  started = @minutes_awake()
-  @builds.push(Build { started, ends: started + minutes })
-  @builds_end = max(@builds_end, started + minutes)
-}
-
 fn Desktop.restart(edit self, is_forced: Bool) {
   proved require if is_forced and @older is none {
     is_fair(@now, @warning, @policy.warning, @events)
@@ -384,9 +370,6 @@ fn Desktop.restart(edit self, is_forced: Bool) {
   claim if succeeds { @is_ready() }
   claim @is_same_event(old self) and @now == old @now
 
-  awake = @minutes_awake()
-  lost_work = @builds.filter(build => awake < build.ends).sum(build => awake - build.started)
-  kills_held_build = awake < @held_builds_end
   cleared = @register.record_restart()
   restart = Restart {
     at: @now,
@@ -396,23 +379,19 @@ fn Desktop.restart(edit self, is_forced: Bool) {
     frozen_until: @frozen_until,
     minutes_held: @minutes_held,
     cleared,
-    kills_build: awake < @builds_end,
-    kills_held_build,
-    lost_work,
+    kills_build: @builds.is_running(),
+    kills_held_build: @builds.held_minutes_left() > 0,
+    lost_work: @builds.unfinished_work(),
   }
 
   @restarts.push(restart)
   @respond(:restarted(restart))
 
-  @builds.clear()
-  @builds_end = 0
-  @held_builds_end = 0
+  @builds = Builds()
   @minutes_held = 0
   @warning = none
   @action = :idle
 }
-
-fn Desktop.minutes_awake(self) -> Int { @now - @minutes_asleep }
 
 fn Desktop.respond(edit self, take response: Response) {
   claim @books() == (old self).books().after_response(@policy, TimedResponse {

@@ -25,14 +25,12 @@ spec fn Desktop.agrees_with(self, books: Books) -> Bool {
         and books.allows_delay_until(@policy, @now))
 }
 
-// The desktop times its builds by the minutes spent awake, and the books count them down.
+// The desktop times its builds by a clock, and the books count them down.
 spec fn Desktop.agrees_on_builds(self, current: Books) -> Bool {
-  awake = @now - @minutes_asleep
-  awake >= 0
-    and current.is_holding == (@action is :hold(_))
+  current.is_holding == (@action is :hold(_))
     and current.minutes_held == @minutes_held
-    and current.build_left == max(@builds_end - awake, 0)
-    and current.held_build_left == max(@held_builds_end - awake, 0)
+    and current.build_left == @builds.minutes_left()
+    and current.held_build_left == @builds.held_minutes_left()
 }
 
 // A warning that a snooze covers is one that was snoozed just now, and is about to be taken down.
@@ -74,7 +72,7 @@ spec fn Desktop.follows_decision(self, books: Books) -> Bool {
     })
     and (if @action is :warn(_) { not books.protects_build(@policy) })
     and (if @action is :hold(until) {
-      books.allows_hold(@policy, until) and @now < until and @now - @minutes_asleep < @builds_end
+      books.allows_hold(@policy, until) and @now < until and @builds.is_running()
     })
 }
 
