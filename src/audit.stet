@@ -12,8 +12,8 @@ pub type Request = snooze | restart
 
 // What the lines so far add up to.
 pub spec data Books {
-  is_true: Bool = true,  // every line has fitted the ones before it
-  is_fair: Bool = true,  // every line has kept the replacement's promises
+  is_true: Bool = true,         // every line has fitted the ones before it
+  keeps_promises: Bool = true,  // no line has broken a rule of the replacement's
 
   events_begun: Int = 0,
   now: Int = 0,              // the time that the lines have reached
@@ -71,7 +71,7 @@ pub spec fn Books.after_event(self, policy: Policy, timed: TimedEvent) -> Books 
   next = Books {
     ..@awake_until(at),
     is_true: @is_true and at == @next_event_at and at >= @now and @request is none,
-    is_fair: @is_fair
+    keeps_promises: @keeps_promises
       and @is_in_time(policy, at)
       and @allows_minutes_until(policy, at)
       and @allows_delay_until(policy, at),
@@ -145,7 +145,7 @@ pub spec fn Books.after_response(self, policy: Policy, timed: TimedResponse) -> 
       and timed.events_begun == @events_begun
       and at >= @now
       and current.fits(at, timed.response),
-    is_fair: @is_fair
+    keeps_promises: @keeps_promises
       and @is_in_time(policy, at)
       and @allows_minutes_until(policy, at)
       and @allows_delay_until(policy, at)

@@ -15,7 +15,7 @@ pub fn compare(policy: Policy, events: [Event]) -> Comparison {
       and result.older.events.map(timed => timed.event) == events
       and result.replacement.events.map(timed => timed.event) == events
       and audit(policy, result.older.events, result.older.responses).is_true
-      and audit(policy, result.replacement.events, result.replacement.responses).is_fair
+      and audit(policy, result.replacement.events, result.replacement.responses).keeps_promises
   }
 
   Comparison {

@@ -54,8 +54,18 @@ pub fn Run.loses_work(self) -> Bool { @restarts.any(restart => restart.lost_work
 // The scheduler's answer would keep the clock from moving on.
 pub data StuckScheduler {}
 
-// The warning was up for a full period, none of which was asleep, and no freeze was in force.
-spec fn is_fair(at: Int, warning: Warning?, period: Int, events: [TimedEvent]) -> Bool {
+// **Rules 1 and 4,** of a restart at `at`. The warning was up for a full period, none of which was
+// asleep, and no freeze was in force.
+//
+// The audit has these rules too, but it sums up the sleeps and freezes in two running times, just
+// as the desktop does. This goes back to every sleep and freeze in the history, so it would catch
+// a mistake that those two shared.
+spec fn is_warned_and_unfrozen(
+  at: Int,
+  warning: Warning?,
+  period: Int,
+  events: [TimedEvent],
+) -> Bool {
   warning is some(shown) and shown.since + period <= at and every index, timed in events {
     timed.at >= at
       or is_over_by(timed, at - period, at)
@@ -79,12 +89,13 @@ spec fn is_lifted_by(events: [TimedEvent], index: Int, time: Int) -> Bool {
 
 // After the last event, the desktop stays awake until the scheduler has nothing left to do.
 pub fn play(policy: Policy, scheduler: Scheduler, events: [Event]) -> Run {
-  // **Every restart that the replacement forces is fair,** judged against the history itself.
+  // **The replacement only forces a restart after a full warning awake, and outside a freeze,**
+  // judged against the history itself.
   claim if succeeds { result.events.map(timed => timed.event) == events }
   claim if succeeds and scheduler is :replacement {
     every restart in result.restarts {
       if restart.is_forced {
-        is_fair(restart.at, restart.warning, policy.warning, result.events)
+        is_warned_and_unfrozen(restart.at, restart.warning, policy.warning, result.events)
       }
     }
   }
@@ -99,7 +110,7 @@ pub fn play(policy: Policy, scheduler: Scheduler, events: [Event]) -> Run {
   claim if succeeds {
     books = audit(policy, result.events, result.responses)
     books.is_true
-      and (books.is_fair or scheduler is :older)
+      and (books.keeps_promises or scheduler is :older)
       and books.request is none
       and books.restarts == result.restarts
       and books.match_register(result.left_pending)
@@ -159,7 +170,7 @@ type Desktop {
   claim every restart in @restarts { restart.at <= @now }
   claim every restart in @restarts {
     if restart.is_forced and @older is none {
-      is_fair(restart.at, restart.warning, @policy.warning, @events)
+      is_warned_and_unfrozen(restart.at, restart.warning, @policy.warning, @events)
     }
   }
   claim every restart in @restarts {
@@ -352,7 +363,7 @@ fn Desktop.snooze(edit self) {
 
 fn Desktop.restart(edit self, is_forced: Bool) {
   proved require if is_forced and @older is none {
-    is_fair(@now, @warning, @policy.warning, @events)
+    is_warned_and_unfrozen(@now, @warning, @policy.warning, @events)
   }
 
   proved require @agrees_with(@books())

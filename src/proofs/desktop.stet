@@ -6,7 +6,7 @@ spec fn Desktop.books(self) -> Books { audit(@policy, @events, @responses) }
 // The audit has found nothing so far, and the desktop knows what the books do.
 spec fn Desktop.agrees_with(self, books: Books) -> Bool {
   books.is_true
-    and (books.is_fair or @older is not none)
+    and (books.keeps_promises or @older is not none)
     and books.events_begun == @events.size
     and (@responses.last() is none or @responses[@responses.size - 1].events_begun <= @events.size)
     and books.now <= @now
