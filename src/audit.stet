@@ -4,8 +4,8 @@
 // run.
 
 import ./desktop { Response, Restart, TimedEvent, TimedResponse }
-import ./history { Arrival }
-import ./policy { Policy }
+import ./history { Arrival, Event }
+import ./policy { Action, Policy }
 import ./updates { Update, due_of, has_installed, last_snooze, restart_deadline, snoozes_used }
 
 pub type Request = snooze | restart
@@ -22,22 +22,27 @@ pub spec data Books {
   awake_since: Int = 0,
   frozen_until: Int = 0,
   thaw_warning_ends: Int = 0,  // the usual end of the warning when a freeze was last lifted
-  warned_since: Int? = none,
-  deadline_when_warned: Int? = none,  // counting the installs up to the end of that minute
   restarts: List<Restart> = [],
   due: SpecMap<Text, Int> = SpecMap(),  // the deadline that binds each pending update
+  coming: ComingRestart = ComingRestart {},
+}
 
-  // The rest are about the coming restart, and start again after it.
+// The part of the books that starts again after each restart.
+pub spec data ComingRestart {
   installed: List<Text> = [],
   deadline: Int? = none,    // the earliest that binds an installed update
   restart_by: Int? = none,  // the same, but leaving room for a warning after a late install
   snoozes: Int = 0,         // how many were granted
   snoozed_at: Int? = none,  // the latest of them
+  warning: NotedWarning? = none,
   is_holding: Bool = false,
   minutes_held: Int = 0,
   build_left: Int = 0,       // the minutes awake that the last build to finish still needs
   held_build_left: Int = 0,  // the same, of those that have run during a minute of holding
 }
+
+// When the warning went up, and the coming restart's deadline at the end of that minute.
+pub spec data NotedWarning { since: Int, deadline: Int? }
 
 // A response is read after the events that had begun by then, and before the rest.
 pub spec fn audit(policy: Policy, events: [TimedEvent], responses: [TimedResponse]) -> Books {
@@ -53,13 +58,24 @@ pub spec fn audit(policy: Policy, events: [TimedEvent], responses: [TimedRespons
   audit(policy, events[..events.size - 1], responses).after_event(policy, timed)
 }
 
-// The desktop is awake from one line to the next, since a sleep's own line moves the time on.
-pub spec fn Books.awake_until(self, at: Int) -> Books {
-  minutes = at - @now
-  held_build_left = if @is_holding and minutes > 0 { @build_left } else { @held_build_left }
+// The desktop is awake from one line to the next, since a sleep's own line moves the time on. This
+// checks those minutes, and counts them.
+pub spec fn Books.after_minutes_until(self, policy: Policy, at: Int) -> Books {
   Books {
+    ..@awake_until(at),
+    is_true: @is_true and at >= @now,
+    keeps_promises: @keeps_promises and @allows_minutes_until(policy, at),
+  }
+}
+
+pub spec fn Books.awake_until(self, at: Int) -> Books {
+  Books { ..self, now: at, coming: @coming.after_minutes(at - @now) }
+}
+
+pub spec fn ComingRestart.after_minutes(self, minutes: Int) -> ComingRestart {
+  held_build_left = if @is_holding and minutes > 0 { @build_left } else { @held_build_left }
+  ComingRestart {
     ..self,
-    now: at,
     minutes_held: @minutes_held + if @is_holding { minutes } else { 0 },
     build_left: max(@build_left - minutes, 0),
     held_build_left: max(held_build_left - minutes, 0),
@@ -67,33 +83,36 @@ pub spec fn Books.awake_until(self, at: Int) -> Books {
 }
 
 pub spec fn Books.after_event(self, policy: Policy, timed: TimedEvent) -> Books {
-  at = timed.at
-  next = Books {
-    ..@awake_until(at),
-    is_true: @is_true and at == @next_event_at and at >= @now and @request is none,
-    keeps_promises: @keeps_promises
-      and @is_in_time(policy, at)
-      and @allows_minutes_until(policy, at)
-      and @allows_delay_until(policy, at),
-    events_begun: @events_begun + 1,
-  }
+  @after_minutes_until(policy, timed.at).check_event().enter_event(policy, timed.event)
+}
 
-  match timed.event {
-    :build(minutes) => Books { ..next, build_left: max(next.build_left, minutes) }
+// An event begins when the work and the sleep before it are over, and any request is answered.
+pub spec fn Books.check_event(self) -> Books {
+  Books { ..self, is_true: @is_true and @now == @next_event_at and @request is none }
+}
+
+pub spec fn Books.enter_event(self, policy: Policy, event: Event) -> Books {
+  next = Books { ..self, events_begun: @events_begun + 1 }
+  match event {
+    :build(minutes) => Books { ..next, coming: @coming.after_build(minutes) }
     :download(arrival) => next.after_arrival(arrival)
     :install(name) => next.after_install(policy, name)
     :snooze => Books { ..next, request: :snooze }
     :restart => Books { ..next, request: :restart }
-    :work(minutes) => Books { ..next, next_event_at: at + minutes }
+    :work(minutes) => Books { ..next, next_event_at: @now + minutes }
     :sleep(minutes) => Books {
       ..next,
-      now: at + minutes,
-      next_event_at: at + minutes,
-      awake_since: at + minutes,
+      now: @now + minutes,
+      next_event_at: @now + minutes,
+      awake_since: @now + minutes,
     }
-    :freeze(minutes) => Books { ..next, frozen_until: max(@frozen_until, at + minutes) }
+    :freeze(minutes) => Books { ..next, frozen_until: max(@frozen_until, @now + minutes) }
     :thaw => next.after_thaw(policy)
   }
+}
+
+pub spec fn ComingRestart.after_build(self, minutes: Int) -> ComingRestart {
+  ComingRestart { ..self, build_left: max(@build_left, minutes) }
 }
 
 // **Rule 9.** A freeze that's in force ends now, and only the rest of a warning may follow it.
@@ -102,7 +121,7 @@ pub spec fn Books.after_thaw(self, policy: Policy) -> Books {
   Books {
     ..self,
     frozen_until: @now,
-    thaw_warning_ends: (@warned_since else @now) + policy.warning,
+    thaw_warning_ends: (@coming.warning?.since else @now) + policy.warning,
   }
 }
 
@@ -114,101 +133,100 @@ pub spec fn Books.after_arrival(self, arrival: Arrival) -> Books {
   if not (Int.min_value() <= own <= Int.max_value()) { return Books { ..self, is_true: false } }
 
   original = arrival.replaces else return Books { ..self, due: @due.with_entry(arrival.name, own) }
-  kept = if @installed.has(original) { @due } else { @due.without(original) }
+  kept = if @coming.installed.has(original) { @due } else { @due.without(original) }
   Books { ..self, due: kept.with_entry(arrival.name, min(own, @due.get(original) else own)) }
 }
 
 // An install can only bring the coming restart's deadline forward.
 pub spec fn Books.after_install(self, policy: Policy, name: Text) -> Books {
   due = @due.get(name) else return Books { ..self, is_true: false }
-  deadline = min(due, @deadline else due)
+  deadline = min(due, @coming.deadline else due)
   restart_by = max(due, @now + policy.warning)
-  Books {
-    ..self,
-    installed: @installed + [name],
+  is_first_minute = @coming.warning?.since == @now
+  coming = ComingRestart {
+    ..@coming,
+    installed: @coming.installed + [name],
     deadline,
-    deadline_when_warned: if @warned_since == @now {
-      some(deadline)
+    restart_by: min(restart_by, @coming.restart_by else restart_by),
+    warning: if is_first_minute {
+      some(NotedWarning { since: @now, deadline })
     } else {
-      @deadline_when_warned
+      @coming.warning
     },
-    restart_by: min(restart_by, @restart_by else restart_by),
   }
+
+  Books { ..self, coming }
 }
 
 pub spec fn Books.after_response(self, policy: Policy, timed: TimedResponse) -> Books {
-  at = timed.at
-  current = @awake_until(at)
-  next = Books {
-    ..current,
-    is_true: @is_true
-      and timed.events_begun == @events_begun
-      and at >= @now
-      and current.fits(at, timed.response),
-    keeps_promises: @keeps_promises
-      and @is_in_time(policy, at)
-      and @allows_minutes_until(policy, at)
-      and @allows_delay_until(policy, at)
-      and current.allows(policy, at, timed.response),
-    request: none,
-  }
+  @after_minutes_until(policy, timed.at)
+    .check_response(policy, timed)
+    .enter_response(timed.response)
+}
 
-  match timed.response {
-    :decided(:warn(_)) => Books {
-      ..next,
-      warned_since: @warned_since else at,
-      deadline_when_warned: if @warned_since is none { @deadline } else { @deadline_when_warned },
-      is_holding: false,
-    }
-    :decided(action) => Books {
-      ..next,
-      warned_since: none,
-      deadline_when_warned: none,
-      is_holding: action is :hold(_),
-    }
-    :snooze_granted => Books { ..next, snoozes: @snoozes + 1, snoozed_at: at }
+pub spec fn Books.check_response(self, policy: Policy, timed: TimedResponse) -> Books {
+  Books {
+    ..self,
+    is_true: @is_true and timed.events_begun == @events_begun and @fits(timed.response),
+    keeps_promises: @keeps_promises and @allows(policy, timed.response),
+  }
+}
+
+pub spec fn Books.enter_response(self, response: Response) -> Books {
+  next = Books { ..self, request: none }
+  match response {
+    :decided(action) => Books { ..next, coming: @coming.after_decision(action, @now) }
+    :snooze_granted => Books { ..next, coming: @coming.after_snooze(@now) }
     :snooze_refused => next
-    :restarted(restart) => Books {
-      ..next,
-      warned_since: none,
-      deadline_when_warned: none,
-      installed: [],
-      due: @due.filter((name, _) => not @installed.has(name)),
-      deadline: none,
-      restart_by: none,
-      snoozes: 0,
-      snoozed_at: none,
-      is_holding: false,
-      minutes_held: 0,
-      build_left: 0,
-      held_build_left: 0,
-      restarts: @restarts + [restart],
-    }
+    :restarted(restart) => next.after_restart(restart)
+  }
+}
+
+// A warning that's already up goes on, and any other decision takes it down.
+pub spec fn ComingRestart.after_decision(self, action: Action, now: Int) -> ComingRestart {
+  warning = @warning else NotedWarning { since: now, deadline: @deadline }
+  ComingRestart {
+    ..self,
+    warning: if action is :warn(_) { some(warning) } else { none },
+    is_holding: action is :hold(_),
+  }
+}
+
+pub spec fn ComingRestart.after_snooze(self, now: Int) -> ComingRestart {
+  ComingRestart { ..self, snoozes: @snoozes + 1, snoozed_at: now }
+}
+
+pub spec fn Books.after_restart(self, restart: Restart) -> Books {
+  Books {
+    ..self,
+    restarts: @restarts + [restart],
+    due: @due.filter((name, _) => not @coming.installed.has(name)),
+    coming: ComingRestart {},
   }
 }
 
 // What's true under either scheduler. The harms are judged from a restart's record, so that has to
 // agree with the books.
-spec fn Books.fits(self, at: Int, response: Response) -> Bool {
+spec fn Books.fits(self, response: Response) -> Bool {
   match response {
     :decided(_) => @request is none
     :snooze_granted | :snooze_refused => @request is some(:snooze)
-    :restarted(restart) => @fits_restart(at, restart)
+    :restarted(restart) => @fits_restart(restart)
   }
 }
 
-spec fn Books.fits_restart(self, at: Int, restart: Restart) -> Bool {
+spec fn Books.fits_restart(self, restart: Restart) -> Bool {
   was_asked_for = @request is some(:restart)
   restart.is_forced == not was_asked_for
     and @request is not some(:snooze)
-    and restart.at == at
+    and restart.at == @now
     and restart.awake_since == @awake_since
     and restart.frozen_until == @frozen_until
-    and restart.warning?.since == @warned_since
-    and restart.warning?.deadline == @deadline_when_warned
-    and restart.minutes_held == @minutes_held
-    and restart.kills_build == (@build_left > 0)
-    and restart.kills_held_build == (@held_build_left > 0)
+    and restart.warning?.since == @coming.warning?.since
+    and restart.warning?.deadline == @coming.warning?.deadline
+    and restart.minutes_held == @coming.minutes_held
+    and restart.kills_build == (@coming.build_left > 0)
+    and restart.kills_held_build == (@coming.held_build_left > 0)
     and restart.cleared.all(update => update.is_installed)
     and @match_coming_restart(restart.cleared)
 }
@@ -216,10 +234,10 @@ spec fn Books.fits_restart(self, at: Int, restart: Restart) -> Bool {
 // **Rule 3.** The installed ones among these updates are exactly those that the history has
 // installed since the last restart, and they have the deadline and the snoozes that it gave them.
 pub spec fn Books.match_coming_restart(self, updates: [Update]) -> Bool {
-  restart_deadline(updates) == @deadline
-    and snoozes_used(updates) == @snoozes
-    and last_snooze(updates) == @snoozed_at
-    and every name: Text { has_installed(updates, name) == @installed.has(name) }
+  restart_deadline(updates) == @coming.deadline
+    and snoozes_used(updates) == @coming.snoozes
+    and last_snooze(updates) == @coming.snoozed_at
+    and every name: Text { has_installed(updates, name) == @coming.installed.has(name) }
 }
 
 // No other update has been lost either.
@@ -228,24 +246,24 @@ pub spec fn Books.match_register(self, updates: [Update]) -> Bool {
 }
 
 // What the replacement promises.
-spec fn Books.allows(self, policy: Policy, at: Int, response: Response) -> Bool {
+spec fn Books.allows(self, policy: Policy, response: Response) -> Bool {
   match response {
-    :decided(:idle) => @deadline is none
+    :decided(:idle) => @coming.deadline is none
     :decided(:wait(until)) => @allows_wait(policy, until)
     :decided(:hold(until)) => @allows_hold(policy, until)
-    :decided(:warn(_)) => not @is_snoozed(policy, at) and not @protects_build(policy)
+    :decided(:warn(_)) => not @is_snoozed(policy, @now) and not @protects_build(policy)
     :decided(:restart) => false
-    :snooze_granted => @allows_snooze(policy, at)
-    :snooze_refused => not @allows_snooze(policy, at)
+    :snooze_granted => @allows_snooze(policy, @now)
+    :snooze_refused => not @allows_snooze(policy, @now)
     :restarted(restart) =>
-      not restart.is_forced or @allows_forced_restart(policy, at) and not @protects_build(policy)
+      not restart.is_forced or @allows_forced_restart(policy, @now) and not @protects_build(policy)
   }
 }
 
 // **Rules 1 and 4.** The warning has been up for a full period, awake, and there's no freeze. No
 // snooze covered any of it.
 pub spec fn Books.allows_forced_restart(self, policy: Policy, at: Int) -> Bool {
-  @warned_since is some(since)
+  @coming.warning?.since is some(since)
     and max(since, @awake_since) + policy.warning <= at
     and @frozen_until <= at
     and not @is_snoozed(policy, since)
@@ -255,38 +273,39 @@ pub spec fn Books.allows_forced_restart(self, policy: Policy, at: Int) -> Bool {
 // **Rule 2.** Only a restart gives the snoozes back, and a snooze has to leave room for a warning
 // before the deadline.
 spec fn Books.allows_snooze(self, policy: Policy, at: Int) -> Bool {
-  @warned_since is not none
-    and @snoozes < policy.max_snoozes
-    and @deadline is some(deadline)
+  @coming.warning is not none
+    and @coming.snoozes < policy.max_snoozes
+    and @coming.deadline is some(deadline)
     and at + policy.warning < deadline
 }
 
 // **Rule 5.** A snooze lasts in full, unless the warning has to begin so as to end by the deadline.
 pub spec fn Books.is_snoozed(self, policy: Policy, at: Int) -> Bool {
-  @snoozed_at is some(snoozed_at)
+  @coming.snoozed_at is some(snoozed_at)
     and at < snoozed_at + policy.snooze
-    and @deadline is some(deadline)
+    and @coming.deadline is some(deadline)
     and at + policy.warning < deadline
 }
 
 // **Rule 10.** An update that's installed later is no excuse for a warning that went up in a
 // snooze.
 pub spec fn Books.has_warned_too_soon(self, policy: Policy) -> Bool {
-  @warned_since is some(since)
-    and Books { ..self, deadline: @deadline_when_warned }.is_snoozed(policy, since)
+  warning = @coming.warning else return false
+  when_warned = Books { ..self, coming: ComingRestart { ..@coming, deadline: warning.deadline } }
+  when_warned.is_snoozed(policy, warning.since)
 }
 
 // **Rule 5.** No snooze runs past a deadline. Only a freeze can put the warning off that long.
 spec fn Books.allows_wait(self, policy: Policy, until: Int) -> Bool {
-  @deadline is some(deadline) and until + policy.warning <= max(deadline, @frozen_until)
+  @coming.deadline is some(deadline) and until + policy.warning <= max(deadline, @frozen_until)
 }
 
 // **Rule 6.** A build is running, some allowance is left, and the deadline is more than a warning
 // away.
 pub spec fn Books.protects_build(self, policy: Policy) -> Bool {
-  @build_left > 0
-    and @minutes_held < policy.hold
-    and @deadline is some(deadline)
+  @coming.build_left > 0
+    and @coming.minutes_held < policy.hold
+    and @coming.deadline is some(deadline)
     and @now + policy.warning < deadline
 }
 
@@ -295,20 +314,27 @@ pub spec fn Books.allows_hold(self, policy: Policy, until: Int) -> Bool {
   @protects_build(policy)
     and not @is_snoozed(policy, @now)
     and @frozen_until <= @now + policy.warning
-    and @deadline is some(deadline)
-    and until == min(@now + policy.hold - @minutes_held, deadline - policy.warning)
+    and @coming.deadline is some(deadline)
+    and until == min(@now + policy.hold - @coming.minutes_held, deadline - policy.warning)
+}
+
+// What the replacement promises of the minutes between two lines.
+pub spec fn Books.allows_minutes_until(self, policy: Policy, at: Int) -> Bool {
+  @respects_builds_until(policy, at) and @allows_delay_until(policy, at) and @is_in_time(policy, at)
 }
 
 // **Rules 6 and 7,** of the minutes between two lines. No warning is up while a build is protected.
 // Every minute of a hold has a build running, is within the allowance, and ends at least a warning
 // before the deadline. None is a minute that a snooze or a freeze would have it wait.
-pub spec fn Books.allows_minutes_until(self, policy: Policy, at: Int) -> Bool {
+pub spec fn Books.respects_builds_until(self, policy: Policy, at: Int) -> Bool {
   if at == @now { return true }
-  if not @is_holding { return @warned_since is none or not @protects_build(policy) }
+  if not @coming.is_holding {
+    return @coming.warning is none or not @protects_build(policy)
+  }
 
-  at - @now <= @build_left
-    and @minutes_held + (at - @now) <= policy.hold
-    and @deadline is some(deadline)
+  at - @now <= @coming.build_left
+    and @coming.minutes_held + (at - @now) <= policy.hold
+    and @coming.deadline is some(deadline)
     and at + policy.warning <= deadline
     and not @is_snoozed(policy, @now)
     and @frozen_until <= @now + policy.warning
@@ -317,20 +343,20 @@ pub spec fn Books.allows_minutes_until(self, policy: Policy, at: Int) -> Bool {
 // **Rule 9,** of the minutes between two lines. Apart from a hold, only a snooze or a freeze that's
 // still in force puts a warning off, and only such a freeze stretches one.
 pub spec fn Books.allows_delay_until(self, policy: Policy, at: Int) -> Bool {
-  if at == @now or @deadline is none or @is_holding { return true }
-  if @warned_since is some(since) {
+  if at == @now or @coming.deadline is none or @coming.is_holding { return true }
+  if @coming.warning?.since is some(since) {
     return at <= max(since, @awake_since) + policy.warning or at <= @frozen_until
   }
 
   at + policy.warning <= @frozen_until
-    or @snoozed_at is some(snoozed_at) and at <= snoozed_at + policy.snooze
+    or @coming.snoozed_at is some(snoozed_at) and at <= snoozed_at + policy.snooze
 }
 
 // **What the bank relies on.** An installed update only waits past its deadline for a freeze to
 // end, for the rest of a warning after one is lifted, or for one warning after the update was
 // installed or the desktop woke.
 pub spec fn Books.is_in_time(self, policy: Policy, at: Int) -> Bool {
-  if @restart_by is some(time) {
+  if @coming.restart_by is some(time) {
     at <= max(time, max(@frozen_until, @awake_since + policy.warning)) or at <= @thaw_warning_ends
   }
 }

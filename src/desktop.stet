@@ -3,7 +3,7 @@
 
 part proofs/desktop
 
-import ./audit { Books, audit }
+import ./audit { Books, ComingRestart, audit }
 import ./builds { Builds }
 import ./decision { Situation }
 import ./harms { was_snoozed }

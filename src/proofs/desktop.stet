@@ -12,21 +12,20 @@ spec fn Desktop.agrees_with(self, books: Books) -> Bool {
     and books.now <= @now
     and books.awake_since == @awake_since
     and books.frozen_until == @frozen_until
-    and books.warned_since == @warning?.since
-    and books.deadline_when_warned == @warning?.deadline
-    and (books.warned_since is not none) == (@action is :warn(_))
+    and books.coming.warning?.since == @warning?.since
+    and books.coming.warning?.deadline == @warning?.deadline
+    and (books.coming.warning is not none) == (@action is :warn(_))
     and books.restarts == @restarts
     and books.match_register(@register.pending)
-    and @agrees_on_builds(books.awake_until(@now))
+    and @agrees_on_builds(books.awake_until(@now).coming)
     and (@older is not none
       or @heeds_snooze(books)
         and @can_warn_in_time(books)
-        and books.allows_minutes_until(@policy, @now)
-        and books.allows_delay_until(@policy, @now))
+        and books.allows_minutes_until(@policy, @now))
 }
 
 // The desktop times its builds by a clock, and the books count them down.
-spec fn Desktop.agrees_on_builds(self, current: Books) -> Bool {
+spec fn Desktop.agrees_on_builds(self, current: ComingRestart) -> Bool {
   current.is_holding == (@action is :hold(_))
     and current.minutes_held == @minutes_held
     and current.build_left == @builds.minutes_left()
@@ -44,10 +43,9 @@ spec fn Desktop.heeds_snooze(self, books: Books) -> Bool {
 // The warning that's up, or else one that began now, would end in time.
 spec fn Desktop.can_warn_in_time(self, books: Books) -> Bool {
   start = max(@warning?.since else @now, @awake_since)
-  (books.restart_by is none) == (books.deadline is none)
-    and (books.restart_by else 0) >= (books.deadline else 0)
+  (books.coming.restart_by is none) == (books.coming.deadline is none)
+    and (books.coming.restart_by else 0) >= (books.coming.deadline else 0)
     and (@warning?.since else @now) <= @now
-    and books.is_in_time(@policy, @now)
     and books.is_in_time(@policy, start + @policy.warning)
 }
 
