@@ -6,7 +6,7 @@ part proofs/desktop
 import ./audit { Books, ComingRestart, audit }
 import ./builds { Builds }
 import ./decision { Situation }
-import ./harms { was_snoozed }
+import ./harms { was_snooze_broken }
 import ./history { Event }
 import ./legacy
 import ./policy { Action, Minutes, Policy }
@@ -102,7 +102,7 @@ pub fn play(policy: Policy, scheduler: Scheduler, events: [Event]) -> Run {
 
   // **The replacement never breaks a snooze,** by the rule that a verdict goes by.
   claim if succeeds and scheduler is :replacement {
-    not result.restarts.any(restart => restart.is_forced and was_snoozed(policy, restart))
+    not result.restarts.any(restart => restart.is_forced and was_snooze_broken(policy, restart))
   }
 
   // **The timeline is a true record under either scheduler,** and the replacement's keeps the
@@ -174,7 +174,7 @@ type Desktop {
     }
   }
   claim every restart in @restarts {
-    if restart.is_forced and @older is none { not was_snoozed(@policy, restart) }
+    if restart.is_forced and @older is none { not was_snooze_broken(@policy, restart) }
   }
 
 fn Desktop.new(policy: Policy, scheduler: Scheduler) -> Desktop {

@@ -1,6 +1,7 @@
 // The Go module's update register, which both schedulers read. Nothing can be proved about Go, so
-// each of its answers is checked here before it's believed. A check allows just one answer, entry
-// by entry, and the claims say what follows from that for the rules.
+// each of its answers is checked here before it's believed. For each change, a `with_` function
+// works out the one right list, and Go's has to equal it. The claims say what follows from that for
+// the rules.
 
 import ./legacy
 import ./updates { Update, due_of, has_installed, last_snooze, restart_deadline, snoozes_used }
@@ -108,7 +109,7 @@ fn with_download(before: [Update], name: Str, deadline: Int, replaces: Str?) -> 
 
 pub fn Register.install(edit self, name: Str, now: Int) {
   // Installing marks that update, and leaves every count and deadline alone.
-  claim if succeeds { is_installed_version(old @pending, @pending, name) }
+  claim if succeeds { @pending == with_install(old @pending, name) }
   claim snoozes_used(@pending) == snoozes_used(old @pending)
   claim last_snooze(@pending) == last_snooze(old @pending)
   claim if succeeds {
@@ -125,18 +126,19 @@ pub fn Register.install(edit self, name: Str, now: Int) {
 
   after = @handle.install(name, now) catch _ { fail BrokenRegister.refused }
   was_waiting = @pending.any(update => update.name == name and not update.is_installed)
-  if not was_waiting or not is_installed_version(@pending, after, name) {
-    fail BrokenRegister.bad_install
-  }
+  if not was_waiting or after != with_install(@pending, name) { fail BrokenRegister.bad_install }
 
   @pending = after
 }
 
-fn is_installed_version(before: [Update], after: [Update], name: Str) -> Bool {
-  after.size == before.size and every i in 0..before.size {
-    after[i]
-      == Update { ..copy before[i], is_installed: before[i].is_installed or before[i].name == name }
+// The update with that name is marked, and no other.
+fn with_install(before: [Update], name: Str) -> List<Update> {
+  var after = copy before
+  for edit update in after {
+    if update.name == name { update.is_installed = true }
   }
+
+  after
 }
 
 pub fn Register.record_snooze(edit self, now: Int) {
@@ -151,23 +153,22 @@ pub fn Register.record_snooze(edit self, now: Int) {
 
   after = @handle.record_snooze(now)
   needs_restart = @pending.any(update => update.is_installed)
-  if not needs_restart or not is_snoozed_version(@pending, after, now) {
-    fail BrokenRegister.bad_snooze
-  }
+  if not needs_restart or after != with_snooze(@pending, now) { fail BrokenRegister.bad_snooze }
 
   @pending = after
 }
 
 // Every installed update is charged, and no other.
-fn is_snoozed_version(before: [Update], after: [Update], now: Int) -> Bool {
-  after.size == before.size and every i in 0..before.size {
-    after[i]
-      == if before[i].is_installed {
-        Update { ..copy before[i], snoozes: before[i].snoozes + 1, snoozed_at: now }
-      } else {
-        before[i]
-      }
+fn with_snooze(before: [Update], now: Int) -> List<Update> {
+  var after = copy before
+  for edit update in after {
+    if update.is_installed {
+      update.snoozes += 1
+      update.snoozed_at = now
+    }
   }
+
+  after
 }
 
 // Returns the updates that the restart cleared.
@@ -204,7 +205,12 @@ pub fn Register.record_restart(edit self) -> List<Update> {
   }
 
   after = @handle.record_restart()
-  if after != @pending.filter(update => not update.is_installed) { fail BrokenRegister.bad_restart }
+  if after != with_restart(@pending) { fail BrokenRegister.bad_restart }
 
   replace(edit @pending, after).filter(update => update.is_installed)
+}
+
+// The installed updates go, and no others.
+fn with_restart(before: [Update]) -> List<Update> {
+  before.filter(update => not update.is_installed)
 }
