@@ -40,7 +40,8 @@ pub fn restart_deadline(updates: [Update]) -> Int? {
     updates.any(update => update.is_installed and deadline == update.due())
   }
 
-  updates.filter(update => update.is_installed).map(update => update.due()).min()
+  // Every decision asks this, and `filter` would copy the updates.
+  updates.filter_map(update => if update.is_installed { some(update.due()) } else { none }).min()
 }
 
 // The snoozes since the last restart. The update that has waited longest was charged for them all,
