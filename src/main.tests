@@ -11,171 +11,148 @@ const superseded = """
   install B due 1d replaces A
   """
 
-const superseded_report: [u8] = embed "golden/superseded.txt"
-const dropped_report: [u8] = embed "golden/dropped.txt"
-const slept_report: [u8] = embed "golden/slept.txt"
-const losses_report: [u8] = embed "golden/losses.txt"
-const held_build_report: [u8] = embed "golden/held_build.txt"
-const held_too_long_report: [u8] = embed "golden/held_too_long.txt"
-const held_to_deadline_report: [u8] = embed "golden/held_to_deadline.txt"
-const held_in_pieces_report: [u8] = embed "golden/held_in_pieces.txt"
-const held_twice_report: [u8] = embed "golden/held_twice.txt"
-const thawed_wait_report: [u8] = embed "golden/thawed_wait.txt"
-const thawed_overlapping_report: [u8] = embed "golden/thawed_overlapping.txt"
-const thawed_late_report: [u8] = embed "golden/thawed_late.txt"
-const thawed_warning_report: [u8] = embed "golden/thawed_warning.txt"
-const thawed_snooze_report: [u8] = embed "golden/thawed_snooze.txt"
-const thawed_build_report: [u8] = embed "golden/thawed_build.txt"
-const thawed_and_frozen_report: [u8] = embed "golden/thawed_and_frozen.txt"
-const two_events_report: [u8] = embed "golden/two_events.txt"
-const snooze_broken_report: [u8] = embed "golden/snooze_broken.txt"
-const snooze_broken_short_report: [u8] = embed "golden/snooze_broken_short.txt"
-const snooze_overtaken_report: [u8] = embed "golden/snooze_overtaken.txt"
-const snooze_to_deadline_report: [u8] = embed "golden/snooze_to_deadline.txt"
-const three_events_report: [u8] = embed "golden/three_events.txt"
-const overnight_report: [u8] = embed "golden/overnight.txt"
-const woken_report: [u8] = embed "golden/woken.txt"
+const reports = embed "golden/"
 
-fn with_tool(scene: fn()) {
-  scenarios.run(main, autostart: false, files: [("superseded", superseded)], scene)
+// The contents of golden/NAME.txt.
+fn golden(name: Str) -> Text {
+  file = reports.first_where(entry => entry.0 == "{name}.txt") else panic("{name} isn't in golden/")
+  file.1.utf8_lossy()
 }
+
+// A result for each exit code.
+
+fn agreeing(stdout: Str) -> CommandResult { CommandResult { exit_code: 0, stdout } }
+
+fn differing(stdout: Str) -> CommandResult { CommandResult { exit_code: 1, stdout } }
 
 fn refusal(message: Str) -> CommandResult {
   CommandResult { exit_code: 2, stderr: "restarts: {message}\n" }
 }
 
-fn differing(report: [u8]) -> CommandResult {
-  CommandResult { exit_code: 1, stdout: report.utf8_lossy() }
+fn trouble(message: Str) -> CommandResult { CommandResult { ..refusal(message), exit_code: 3 } }
+
+fn with_tool(scene: fn()) {
+  scenarios.run(main, autostart: false, files: [("superseded", superseded)], scene)
 }
 
-fn agreeing(report: [u8]) -> CommandResult { CommandResult { stdout: report.utf8_lossy() } }
+fn expect_command(command: Str, expected: CommandResult, input: Str = "") {
+  with_tool(() => { expect run_command(command, input: input) == expected })
+}
+
+fn expect_replay(input: Str, expected: CommandResult, options: Str = "") {
+  expect_command("{options} replay", expected, input)
+}
 
 test "replay shows both schedulers side by side" with scenarios {
   dropped = "install A due 1h; snooze; snooze; download B due 1d replaces A; restart\n"
     + "freeze 1h; install B; work 1m; download C due 1d replaces B"
-  with_tool(() => {
-    expect run_command("replay superseded") == differing(superseded_report)
-    expect run_command("replay", input: dropped) == differing(dropped_report)
-  })
+  expect_command("replay superseded", differing(golden("superseded")))
+  expect_replay(dropped, differing(golden("dropped")))
 }
 
 test "replay says how short the warning was, and how little work was lost" with scenarios {
   slept = "restart; install A due 1d; work 4m; build 1h; work 1m; sleep 1h"
-  with_tool(() => {
-    expect run_command("replay", input: slept) == differing(slept_report)
-  })
+  expect_replay(slept, differing(golden("slept")))
 }
 
 test "every sleep ends with the desktop waking, if only for an instant" with scenarios {
   woken = "install A due 1d; build 2h; work 5m; sleep 4h; download B due 7d; sleep 4h"
-  with_tool(() => {
-    expect run_command("replay", input: woken) == differing(woken_report)
-  })
+  expect_replay(woken, differing(golden("woken")))
 }
 
 test "a verdict shows the work that each restart lost, forced or not" with scenarios {
   input = "build 20m; install A due 7d; work 1h; build 2h; work 30m; restart"
-  with_tool(() => {
-    expect run_command("replay", input: input)
-      == CommandResult { stdout: losses_report.utf8_lossy() }
-  })
+  expect_replay(input, agreeing(golden("losses")))
 }
 
 test "a later deadline doesn't excuse a warning that went up in a snooze" with scenarios {
   warned = "install A due 1d; build 20m; snooze; install B due 1d replaces A; work 10m"
-  with_tool(() => {
-    expect run_command("replay", input: "{warned}; install C due 5m")
-      == differing(snooze_broken_report)
-    expect run_command("replay", input: "{warned}; install C due 4m")
-      == differing(snooze_broken_short_report)
-  })
+  expect_replay("{warned}; install C due 5m", differing(golden("snooze_broken")))
+  expect_replay("{warned}; install C due 4m", differing(golden("snooze_broken_short")))
 }
 
-test "a deadline that was near in the warning's first minute does" with scenarios {
+test "a deadline that's near as a warning goes up excuses it, even in a snooze" with scenarios {
   overtaken = "install A due 1d; build 20m; snooze; install B due 1d replaces A; install C due 15m"
-  with_tool(() => {
-    expect run_command("replay", input: overtaken) == agreeing(snooze_overtaken_report)
-    expect run_command("replay", input: "install A due 1h; snooze; work 50m; install C due 5m")
-      == differing(snooze_to_deadline_report)
-  })
-}
-
-fn replay_holding(hold: Str, input: Str) -> CommandResult {
-  run_command("--hold {hold} replay", input: input)
+  expect_replay(overtaken, agreeing(golden("snooze_overtaken")))
+  expect_replay(
+    "install A due 1h; snooze; work 50m; install C due 5m",
+    differing(golden("snooze_to_deadline")),
+  )
 }
 
 test "a hold lets a build finish, unless the allowance or the deadline comes first" with scenarios {
-  with_tool(() => {
-    expect replay_holding("4h", "build 20m; install A due 7d") == differing(held_build_report)
-    expect replay_holding("1h", "install A due 1d; work 10m; build 3h")
-      == differing(held_too_long_report)
-    expect replay_holding("4h", "build 1h; install A due 1h") == differing(held_to_deadline_report)
-  })
+  expect_replay("build 20m; install A due 7d", differing(golden("held_build")), "--hold 4h")
+  expect_replay(
+    "install A due 1d; work 10m; build 3h",
+    differing(golden("held_too_long")),
+    "--hold 1h",
+  )
+  expect_replay("build 1h; install A due 1h", differing(golden("held_to_deadline")), "--hold 4h")
 }
 
 test "the allowance lasts through waits and successors, until a restart" with scenarios {
   in_pieces = "install A due 2d; snooze; build 4h10m; work 2h20m; snooze; sleep 8h; freeze 1h30m"
   twice = "build 40m; install A due 1d; work 45m; install B due 2d replaces A; build 30m\n"
     + "work 1h; build 50m; install C due 1d"
-  with_tool(() => {
-    expect replay_holding("1h", in_pieces) == differing(held_in_pieces_report)
-    expect replay_holding("1h", twice) == differing(held_twice_report)
-  })
+  expect_replay(in_pieces, differing(golden("held_in_pieces")), "--hold 1h")
+  expect_replay(twice, differing(golden("held_twice")), "--hold 1h")
 }
 
 test "a hold is shown with its latest end, and again only when that changes" with scenarios {
   input = "build 20m; install A due 2h; work 10m; build 1d; snooze; sleep 50m; sleep 5m"
   with_tool(() => {
-    timeline = replay_holding("1h", input).stdout
+    timeline = run_command("--hold 1h replay", input: input).stdout
     expect timeline.lines().filter_map(line => line.cut_text("holds until ").1)
       == ["1h at most", "1h45m at most"]
   })
 }
 
 test "a thaw ends the wait for a freeze, but not for a snooze or a build" with scenarios {
-  with_tool(() => {
-    expect run_command("replay", input: "freeze 2d; install A due 1d; work 1h; thaw")
-      == differing(thawed_wait_report)
-    expect run_command("replay", input: "install A due 2d; snooze; freeze 1d; work 30m; thaw")
-      == agreeing(thawed_snooze_report)
-    expect replay_holding("1h", "freeze 1d; install A due 2d; build 50m; work 30m; thaw")
-      == differing(thawed_build_report)
-  })
+  expect_replay("freeze 2d; install A due 1d; work 1h; thaw", differing(golden("thawed_wait")))
+  expect_replay(
+    "install A due 2d; snooze; freeze 1d; work 30m; thaw",
+    agreeing(golden("thawed_snooze")),
+  )
+  expect_replay(
+    "freeze 1d; install A due 2d; build 50m; work 30m; thaw",
+    differing(golden("thawed_build")),
+    "--hold 1h",
+  )
 }
 
 test "after a thaw, a stretched warning ends at its usual time, or at once" with scenarios {
-  with_tool(() => {
-    expect run_command("replay", input: "install A due 1d; work 10m; freeze 10m; work 2m; thaw")
-      == agreeing(thawed_warning_report)
-    expect run_command("replay", input: "install A due 16m; work 10m; freeze 10m; work 7m; thaw")
-      == differing(thawed_late_report)
-  })
+  expect_replay(
+    "install A due 1d; work 10m; freeze 10m; work 2m; thaw",
+    agreeing(golden("thawed_warning")),
+  )
+  expect_replay(
+    "install A due 16m; work 10m; freeze 10m; work 7m; thaw",
+    differing(golden("thawed_late")),
+  )
 }
 
 test "a thaw ends every freeze that's in force, and no later one" with scenarios {
   overlapping = "freeze 2h; freeze 3d; work 10m; thaw; install A due 1d"
   frozen_again = "thaw; install A due 1d; freeze 1h; work 15m; thaw; freeze 30m"
-  with_tool(() => {
-    expect run_command("replay", input: overlapping) == agreeing(thawed_overlapping_report)
-    expect run_command("replay", input: frozen_again) == differing(thawed_and_frozen_report)
-  })
+  expect_replay(overlapping, agreeing(golden("thawed_overlapping")))
+  expect_replay(frozen_again, differing(golden("thawed_and_frozen")))
 }
 
 test "a thaw takes no other words" with scenarios {
-  with_tool(() => {
-    expect run_command("replay", input: "freeze 2h; thaw 1h") == refusal(
+  expect_replay(
+    "freeze 2h; thaw 1h",
+    refusal(
       `line 1: "thaw 1h": expected download, install, snooze, restart, work, sleep, freeze, thaw `
         + "or build, with the words that it takes"
-    )
-  })
+    ),
+  )
 }
 
 test "a lone carriage return ends a line, and its comment" with scenarios {
   overnight = "# overnight\rinstall A due 1d\rbuild 2h\rwork 5m\rsleep 8h\r"
   mixed = "# a day\r\ninstall A due 1d # first\rbuild 1h\n\rwrok 5m\r"
+  expect_replay(overnight, differing(golden("overnight")))
   with_tool(() => {
-    expect run_command("replay", input: overnight) == differing(overnight_report)
-
     refused = run_command("replay", input: mixed)
     expect refused.exit_code == 2 and refused.stdout == ""
     expect refused.stderr.starts_with(`restarts: line 5: "wrok 5m": `)
@@ -193,31 +170,19 @@ test "the policy's options reach both schedulers" with scenarios {
   })
 }
 
-test "explore prints the shortest history of each kind" with scenarios {
-  with_tool(() => {
-    expect run_command("explore --events 2") == differing(two_events_report)
-    expect run_command("--warning 1m explore --events 1") == CommandResult {
-      stdout: "Explored 6 histories of up to 1 event. The restart times differ in 0.\n",
-    }
-  })
+test "explore prints the shortest history of each kind, with lost work first" with scenarios {
+  expect_command("explore --events 2", differing(golden("two_events")))
+  expect_command(
+    "--warning 1m explore --events 1",
+    agreeing("Explored 6 histories of up to 1 event. The restart times differ in 0.\n"),
+  )
 }
 
 test "explore shows the builds that only the replacement loses" with scenarios {
-  with_tool(() => {
-    expect run_command("explore --events 3 --updates 1") == differing(three_events_report)
-  })
+  expect_command("explore --events 3 --updates 1", differing(golden("three_events")))
 }
 
-test "explore finds work that's lost to a near deadline" with scenarios {
-  with_tool(() => {
-    expect run_command("explore --events 2").stdout.starts_with(
-      "install KB1 due 5m; build 2h\n"
-        + "  older        restarts at 5m (loses 5m)    LOSES WORK UNEXPECTEDLY, cuts the warning short\n"
-    )
-  })
-}
-
-test "and work that's lost in a freeze, when the snooze is short" with scenarios {
+test "explore finds work that's lost in a freeze, when the snooze is short" with scenarios {
   with_tool(() => {
     expect run_command("--snooze 5m explore --events 3").stdout
       .contains("LOSES WORK UNEXPECTEDLY, restarts in a freeze")
@@ -258,9 +223,7 @@ test "the hold reaches explore" with scenarios {
     + "  replacement  restarts at 15m  misses a deadline\n"
     + "  1 history of this kind\n\n"
     + "Explored 8 histories of up to 1 event. The restart times differ in 1.\n"
-  with_tool(() => {
-    expect run_command("--hold 1h explore --events 1") == differing(report)
-  })
+  expect_command("--hold 1h explore --events 1", differing(report))
 }
 
 test "--all prints every difference, and each one replays the same way" with scenarios {
@@ -291,7 +254,7 @@ test "bad input exits with 2" with scenarios {
       == refusal(`line 2: "install A": no earlier update has that name`)
     expect run_command("--warning 0m replay superseded").exit_code == 2
     for length in ["0m", "36500d1m", "5"] {
-      refused = replay_holding(length, "install A due 1d")
+      refused = run_command("--hold {length} replay", input: "install A due 1d")
       expect refused.exit_code == 2 and refused.stdout == "" and refused.stderr.contains("--hold")
     }
 
@@ -303,10 +266,6 @@ test "bad input exits with 2" with scenarios {
     expect run_command("explore --events 0").exit_code == 2
     expect run_command("").exit_code == 2
   })
-}
-
-fn trouble(message: Str) -> CommandResult {
-  CommandResult { exit_code: 3, stderr: "restarts: {message}\n" }
 }
 
 // `answer_next` stands in for a Go module that has gone wrong.
@@ -321,7 +280,7 @@ test "a Go register that fails a check exits with 3, and gives no verdict" with 
   })
 }
 
-test "so does one that loses a snooze, or keeps an update through a restart" with scenarios {
+test "a Go register that gets a snooze or a restart wrong exits with 3" with scenarios {
   with_tool(() => {
     Legacy.record_snooze.answer_next([])
     expect run_command("replay superseded")
