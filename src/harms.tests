@@ -115,6 +115,15 @@ test "a thaw after the deadline misses it, and surprises nobody" {
   expect both("build 1d; freeze 2d; install A due 1h; work 2h; thaw").1 == [:missed_deadline]
 }
 
+test "a thaw that ends a stretched warning early can kill a build, and that's no harm" {
+  stretched = "install A due 1d; work 14m; freeze 15m; build 10m; work 5m"
+  for (text, at, lost_work) in [(stretched, 29, 0), ("{stretched}; thaw", 19, 5)] {
+    run = desktop.play(Policy {}, :replacement, history.read(text))
+    expect run.restarts.map(restart => (restart.at, restart.lost_work)) == [(at, lost_work)]
+    expect harms_in(Policy {}, run) == []
+  }
+}
+
 test "superseding lets the older scheduler cheat the bank" {
   expect both("download A due 1h; install B due 1d replaces A; snooze") == ([:missed_deadline], [])
   expect both("install A due 1h; download B due 1d replaces A") == ([:missed_deadline], [])

@@ -65,6 +65,28 @@ test "a verdict shows the work that each restart lost, forced or not" with scena
   expect_replay(input, agreeing(golden("losses")))
 }
 
+test "a successor gets its snoozes back under the older scheduler" with scenarios {
+  monday = "# One snooze is allowed.\ninstall A due 1d\nsnooze\nwork 1h\n"
+    + "install B due 2d replaces A\nsnooze\n"
+  scenarios.run(main, autostart: false, files: [("days/monday.txt", monday)], () => {
+    expect run_command("--warning 10m --snooze 1h --max-snoozes 1 replay days/monday.txt")
+      == differing(golden("extra_snooze"))
+  })
+}
+
+test "the older scheduler forgets a superseded update's restart, and its deadline" with scenarios {
+  forgotten = "install A due 1h; work 5m; download B due 1d replaces A\n"
+  inherited = "download A due 1h; download B due 1d replaces A; install C due 1d; work 20m; "
+    + "install B; snooze\n"
+  expect_replay(forgotten, differing(golden("never_restarts")))
+  expect_replay(inherited, differing(golden("inherited_deadline")))
+}
+
+test "restart times that agree exit with 0, even if a harm is charged" with scenarios {
+  input = "install A due 1d; build 1h; work 10m; install B due 5m replaces A\n"
+  expect_replay(input, agreeing(golden("agreed_with_harm")))
+}
+
 test "a later deadline doesn't excuse a warning that went up in a snooze" with scenarios {
   warned = "install A due 1d; build 20m; snooze; install B due 1d replaces A; work 10m"
   expect_replay("{warned}; install C due 5m", differing(golden("snooze_broken")))
@@ -129,6 +151,11 @@ test "after a thaw, a stretched warning ends at its usual time, or at once" with
     "install A due 16m; work 10m; freeze 10m; work 7m; thaw",
     differing(golden("thawed_late")),
   )
+}
+
+test "a thaw after the deadline is still followed by a full warning" with scenarios {
+  input = "freeze 2d; install A due 1h; work 2h; thaw\n"
+  expect_replay(input, differing(golden("thawed_after_deadline")))
 }
 
 test "a thaw ends every freeze that's in force, and no later one" with scenarios {
@@ -226,6 +253,10 @@ test "the hold reaches explore" with scenarios {
   expect_command("--hold 1h explore --events 1", differing(report))
 }
 
+test "--all prints the differences as they're found, without kinds" with scenarios {
+  expect_command("explore --events 2 --updates 1 --all", differing(golden("every_difference")))
+}
+
 test "--all prints every difference, and each one replays the same way" with scenarios {
   with_tool(() => {
     blocks = run_command("--snooze 1h explore --events 2 --all").stdout
@@ -252,6 +283,13 @@ test "bad input exits with 2" with scenarios {
     expect run_command("replay missing") == refusal(`"missing": no such file or folder`)
     expect run_command("replay", input: "snooze\ninstall A")
       == refusal(`line 2: "install A": no earlier update has that name`)
+    expect run_command("replay tuesday.txt", input: "install A due 1d\n")
+      == refusal(`"tuesday.txt": no such file or folder`)
+
+    withdrawn = "download A due 1h\ndownload B due 1d replaces A\ninstall A\n"
+    expect run_command("replay", input: withdrawn)
+      == refusal(`line 3: "install A": that update has already been superseded`)
+
     expect run_command("--warning 0m replay superseded").exit_code == 2
     for length in ["0m", "36500d1m", "5"] {
       refused = run_command("--hold {length} replay", input: "install A due 1d")
