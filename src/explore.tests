@@ -1,12 +1,11 @@
 import ./desktop
 import ./harms { Harm, harms_in }
-import ./samples { Short, SmallPolicy }
+import ./samples { Short, SmallPolicy, each_explored }
 
 fn histories(rules: Policy, max_events: Positive, max_updates: Positive) -> List<Text> {
-  lengths = Lengths.of(rules) else panic("the policy is short")
   var shown = List<Text>()
-  each_history(
-    lengths,
+  each_explored(
+    rules,
     Scope { max_events, max_updates },
     events => shown.push(history.show(events)),
   )
@@ -171,11 +170,9 @@ fn loses_work_to(cause: Cause, rules: Policy, events: [Event]) -> Bool {
 data Found {}
 
 fn is_found(cause: Cause, rules: Policy) -> Bool {
-  lengths = Lengths.of(rules) else panic("the policy is short")
-
   // A one-minute warning can only be slept through if the build began before the install.
   max_events: Positive = if cause is :sleep and rules.warning == 1 { 5 } else { 4 }
-  each_history(lengths, Scope { max_events, max_updates: 2 }, events => {
+  each_explored(rules, Scope { max_events, max_updates: 2 }, events => {
     if loses_work_to(cause, rules, events) { fail Found {} }
   }) catch Found(_) {
     return true

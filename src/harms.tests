@@ -1,6 +1,6 @@
-import ./explore { Lengths, Scope, each_history }
 import ./history { Event }
-import ./samples { Short, SmallPolicy, Step, each_late_deadline, events_for }
+import ./samples { Short, SmallPolicy, Step, each_explored, each_late_deadline, events_for }
+import ./explore
 
 // The harms of the older scheduler, and of the replacement.
 fn both(text: Str, rules: Policy = Policy {}) -> (List<Harm>, List<Harm>) {
@@ -216,10 +216,9 @@ test "a restart that comes sooner than promised is always a surprise" (
 test "and in every history of up to four events" {
   set_time_limit(120s)
   rules = Policy { warning: 3, snooze: each(3, 4) }
-  lengths = Lengths.of(rules) else panic("the policy is short")
-  each_history(
-    lengths,
-    Scope { max_events: 4, max_updates: 2 },
+  each_explored(
+    rules,
+    explore.Scope { max_events: 4, max_updates: 2 },
     events => expect_early_restart_explained(rules, events),
   )
 }

@@ -1,7 +1,14 @@
+import ./samples { Step, events_for }
+
 test "every kind of event reads back as it's shown" {
   text = "download A due 4h; work 5m; install A; install B due 1d replaces A; snooze; "
     + "sleep 8h; freeze 2h30m; thaw; build 3h; restart"
   expect show(read(text)) == text
+}
+
+test "a generated history reads back as it's shown" (steps: List<Step>) {
+  events = events_for(steps)
+  expect read(show(events)) == events
 }
 
 test "a download and its install are shown as one, only if nothing comes between" {

@@ -3,11 +3,13 @@
 // timers, and calls none of the program's code.
 
 import ./desktop { Scheduler }
-import ./explore { Lengths, Scope, each_history }
 import ./harms { Harm, harms_in }
 import ./history { Arrival, Event }
 import ./policy { Policy }
-import ./samples { Few, Short, SmallPolicy, Step, each_late_deadline, events_for }
+import ./samples {
+  Few, Short, SmallPolicy, Step, each_explored, each_late_deadline, each_three_of, events_for,
+}
+import ./explore
 
 data Pending {
   name: Text,
@@ -256,10 +258,9 @@ test "each scheduler restarts when the model does, with the same harms" (
 test "and in every history of up to four events" {
   set_time_limit(120s)
   rules = Policy { warning: 3, snooze: 6, max_snoozes: 1 }
-  lengths = Lengths.of(rules) else panic("the policy is short")
-  each_history(
-    lengths,
-    Scope { max_events: 4, max_updates: 2 },
+  each_explored(
+    rules,
+    explore.Scope { max_events: 4, max_updates: 2 },
     events => expect_as_modeled(rules, events),
   )
 }
@@ -298,13 +299,9 @@ test "and in any three steps that follow the last snooze" {
     :freeze(6),
   ]
 
-  for first in choices {
-    for second in choices {
-      for third in choices {
-        expect_as_modeled(small.policy(), events_for(snoozing(2, small) + [first, second, third]))
-      }
-    }
-  }
+  each_three_of(choices, (first, second, third) => {
+    expect_as_modeled(small.policy(), events_for(snoozing(2, small) + [first, second, third]))
+  })
 }
 
 test "and wherever a deadline falls, around a warning that a snooze should have put off" {
@@ -321,10 +318,9 @@ test "and when builds may hold" (small: SmallPolicy, hold: Short, steps: List<St
 test "and in every history of up to three events, with a hold" {
   set_time_limit(120s)
   rules = Policy { warning: 3, snooze: 6, max_snoozes: 1, hold: each(1, 4, 7) }
-  lengths = Lengths.of(rules) else panic("the policy is short")
-  each_history(
-    lengths,
-    Scope { max_events: 3, max_updates: 2 },
+  each_explored(
+    rules,
+    explore.Scope { max_events: 3, max_updates: 2 },
     events => expect_as_modeled(rules, events),
   )
 }
@@ -349,13 +345,9 @@ test "and in any three steps that follow a minute of holding" {
     :build(12),
   ]
 
-  for first in choices {
-    for second in choices {
-      for third in choices {
-        expect_as_modeled(rules, events_for(holding + [first, second, third]))
-      }
-    }
-  }
+  each_three_of(choices, (first, second, third) => {
+    expect_as_modeled(rules, events_for(holding + [first, second, third]))
+  })
 }
 
 test "and with any two steps between a freeze and its thaw, and one after" {
@@ -376,13 +368,9 @@ test "and with any two steps between a freeze and its thaw, and one after" {
     :build(12),
   ]
 
-  for first in choices {
-    for second in choices {
-      for third in choices {
-        expect_as_modeled(rules, events_for(frozen + [first, second, :thaw, third]))
-      }
-    }
-  }
+  each_three_of(choices, (first, second, third) => {
+    expect_as_modeled(rules, events_for(frozen + [first, second, :thaw, third]))
+  })
 }
 
 // So every difference that's reported comes from one of the things that the replacement is for.
@@ -398,9 +386,4 @@ test "the schedulers agree without sleep, freezes, superseding or tight deadline
 
   expect desktop.play(small.policy(), :older, events)
     == desktop.play(small.policy(), :replacement, events)
-}
-
-test "a generated history reads back as it's shown" (steps: List<Step>) {
-  events = events_for(steps)
-  expect history.read(history.show(events)) == events
 }

@@ -1,6 +1,7 @@
-// Valid histories and policies for generated tests. The lengths are a few minutes, so that events
-// often land on the very minute that something falls due.
+// Valid histories and policies for generated tests, and the searches that the tests share. The
+// lengths are a few minutes, so that events often land on the very minute that something falls due.
 
+import ./explore { Lengths, Scope, each_history }
 import ./history { Arrival, Event }
 import ./policy { Allowance, Policy }
 
@@ -57,6 +58,21 @@ pub fn events_for(steps: [Step]) -> List<Event> {
   }
 
   events
+}
+
+// Every history that `explore` would try.
+pub fn each_explored<E>(rules: Policy, scope: Scope, visit: fn([Event]) fails E) {
+  lengths = Lengths.of(rules) else panic("the policy is short")
+  each_history(lengths, scope, visit)
+}
+
+// Every way to pick three of these in turn, with repeats.
+pub fn each_three_of<E>(choices: [Step], visit: fn(Step, Step, Step) fails E) {
+  for first in choices {
+    for second in choices {
+      for third in choices { visit(first, second, third) }
+    }
+  }
 }
 
 // A snoozed update is superseded, so that the older scheduler warns, and then a third is installed.
