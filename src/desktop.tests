@@ -8,7 +8,7 @@ fn times(text: Str) -> (List<Int>, List<Int>) {
   (run(:older, text).restart_times(), run(:replacement, text).restart_times())
 }
 
-test "they agree on an ordinary day" {
+test "the schedulers agree on an ordinary day" {
   expect times("") == ([], [])
   expect times("download A due 1h; work 1d") == ([], [])
   expect times("install A due 1d") == ([15], [15])
@@ -28,7 +28,7 @@ test "a snooze in the minute that the warning ends is too late" {
   expect times("install A due 1d; work 15m; snooze") == ([15], [15])
 }
 
-test "sleep" {
+test "sleep starts the replacement's warning again, but counts toward the older scheduler's" {
   expect times("install A due 1d; work 14m; sleep 1m") == ([15], [30])
   expect times("install A due 1h; snooze; sleep 8h") == ([480], [495])
   expect times("install A due 1d; snooze; sleep 8h") == ([495], [495])
@@ -36,7 +36,7 @@ test "sleep" {
   expect times("install A due 1d; sleep 1h; sleep 1h") == ([60], [135])
 }
 
-test "freezes, which may overlap" {
+test "only the replacement waits for freezes, which may overlap" {
   expect times("install A due 1h; freeze 3h") == ([15], [180])
   expect times("freeze 3h; freeze 1h; install A due 1h") == ([15], [180])
   expect times("freeze 3h; install A due 1h; work 5m; restart") == ([5], [5])
@@ -49,7 +49,7 @@ test "a thaw after the deadline restarts at once if a full warning has run" {
   expect times("{stretched}; work 6m; thaw; freeze 1h").1 == [16]
 }
 
-test "and otherwise as soon as one has" {
+test "a thaw after the deadline waits for a full warning if none has run" {
   expect times("freeze 2d; install A due 1h; work 2h; thaw").1 == [135]
   expect times("freeze 2h; install A due 1h; work 110m; thaw").1 == [120]
 
@@ -95,7 +95,7 @@ test "a lifted freeze puts nothing off, and more thaws change nothing" (
     == conduct(small.policy(hold), :replacement, without_thaws(events))
 }
 
-test "superseding" {
+test "only the replacement keeps a superseded update's snooze, deadline and restart" {
   expect times("install A due 1d; snooze; install B due 1d replaces A") == ([15], [135])
   expect times("download A due 1h; install B due 1d replaces A; snooze") == ([135], [60])
   expect times("install A due 1h; download B due 1d replaces A") == ([], [15])
@@ -106,7 +106,7 @@ test "the older scheduler starts its warning again for a successor, however that
   expect times("install A due 20m; work 10m; {successor}") == ([25], [15])
 }
 
-test "the last snooze that's allowed outlives its update too" {
+test "even the last snooze that's allowed outlives its update" {
   expect times("install A due 1d; snooze; work 2h; snooze; install B due 1d replaces A")
     == ([135], [255])
 }

@@ -69,7 +69,7 @@ test "histories are valid, distinct and shortest first" (small: SmallPolicy) {
   expect sizes.is_sorted()
 }
 
-test "and distinct with any hold" (small: SmallPolicy, hold: Short) {
+test "histories are distinct with any hold" (small: SmallPolicy, hold: Short) {
   all = histories(small.policy(hold), 3, 2)
   expect Set.of(all).size == all.size
 }
@@ -191,7 +191,7 @@ test "whatever the policy, each way to lose work is found" (small: SmallPolicy) 
   expect missed_causes(small.policy()) == []
 }
 
-test "and when its lengths are far apart" {
+test "each way to lose work is found when the policy's lengths are far apart" {
   set_time_limit(120s)
   expect missed_causes(Policy { warning: each(1, 15, 600), snooze: each(1, 15, 120) }) == []
 }

@@ -10,7 +10,7 @@ fn both(text: Str, rules: Policy = Policy {}) -> (List<Harm>, List<Harm>) {
   (harms_in(rules, older), harms_in(rules, replacement))
 }
 
-test "a fair restart is no harm, even if it kills a build" {
+test "a restart with no surprise is no harm, even if it kills a build" {
   expect both("build 1d; install A due 15m") == ([], [])
   expect both("build 1d; install A due 1d; snooze; work 2h; snooze") == ([], [])
   expect both("build 1d; install A due 1d; snooze; install B due 1h") == ([], [])
@@ -213,7 +213,7 @@ test "a restart that comes sooner than promised is always a surprise" (
   expect_early_restart_explained(small.policy(), events_for(snoozed + steps))
 }
 
-test "and in every history of up to four events" {
+test "an early restart is a surprise in every explored history of up to four events" {
   set_time_limit(120s)
   rules = Policy { warning: 3, snooze: each(3, 4) }
   each_explored(
@@ -223,28 +223,35 @@ test "and in every history of up to four events" {
   )
 }
 
-test "and wherever a deadline falls, around a warning that a snooze should have put off" {
+test "an early restart is a surprise wherever a deadline falls, around a warning in a snooze" {
   set_time_limit(120s)
   each_late_deadline((rules, events) => expect_early_restart_explained(rules, events))
 }
 
-test "unless a freeze was lifted during the older scheduler's warning" {
+test "an early restart is a surprise, unless a freeze was lifted during its warning" {
   text = "freeze {each(1..8)}m; install A due 1d; work {each(1..8)}m; thaw"
   expect_early_restart_explained(Policy { warning: 3 }, history.read(text))
 }
 
-test "the replacement's only harm is a missed deadline" (small: SmallPolicy, steps: List<Step>) {
+test "without a hold, the replacement's only harm is a missed deadline" (
+  small: SmallPolicy,
+  steps: List<Step>,
+) {
   run = desktop.play(small.policy(), :replacement, events_for(steps))
   expect harms_in(small.policy(), run).all(harm => harm is :missed_deadline)
 }
 
-test "or a held build that it kills" (small: SmallPolicy, hold: Short, steps: List<Step>) {
+test "with a hold, the replacement's only harms are a missed deadline and a killed held build" (
+  small: SmallPolicy,
+  hold: Short,
+  steps: List<Step>,
+) {
   run = desktop.play(small.policy(hold), :replacement, events_for(steps))
   expect harms_in(small.policy(hold), run)
     .all(harm => harm is :missed_deadline | :killed_held_build)
 }
 
-test "it's only late after sleep, a freeze or a late install" (
+test "the replacement is only late after sleep, a freeze or a late install" (
   small: SmallPolicy,
   hold: Short,
   steps: List<Step>,

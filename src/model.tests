@@ -255,7 +255,7 @@ test "each scheduler restarts when the model does, with the same harms" (
 }
 
 // Generated histories seldom use up the snoozes and then supersede. These do.
-test "and in every history of up to four events" {
+test "the model agrees in every explored history of up to four events" {
   set_time_limit(120s)
   rules = Policy { warning: 3, snooze: 6, max_snoozes: 1 }
   each_explored(
@@ -276,11 +276,15 @@ fn snoozing(times: Few, policy: SmallPolicy) -> List<Step> {
   steps
 }
 
-test "and after any number of snoozes" (small: SmallPolicy, times: Few, steps: List<Step>) {
+test "the model agrees after any number of snoozes" (
+  small: SmallPolicy,
+  times: Few,
+  steps: List<Step>,
+) {
   expect_as_modeled(small.policy(), events_for(snoozing(times, small) + steps))
 }
 
-test "and in any three steps that follow the last snooze" {
+test "the model agrees in any three steps that follow the last snooze" {
   set_time_limit(120s)
   small = SmallPolicy { warning: 2, snooze: 5, max_snoozes: 2 }
   choices: List<Step> = [
@@ -304,18 +308,18 @@ test "and in any three steps that follow the last snooze" {
   })
 }
 
-test "and wherever a deadline falls, around a warning that a snooze should have put off" {
+test "the model agrees wherever a deadline falls, around a warning that went up in a snooze" {
   set_time_limit(120s)
   each_late_deadline((rules, events) => expect_as_modeled(rules, events))
 }
 
-test "and when builds may hold" (small: SmallPolicy, hold: Short, steps: List<Step>) {
+test "the model agrees when builds may hold" (small: SmallPolicy, hold: Short, steps: List<Step>) {
   holding: List<Step> = [:build(12), :arrive(12, true)]
   expect_as_modeled(small.policy(hold), events_for(steps))
   expect_as_modeled(small.policy(hold), events_for(holding + steps))
 }
 
-test "and in every history of up to three events, with a hold" {
+test "the model agrees in every explored history of up to three events, with a hold" {
   set_time_limit(120s)
   rules = Policy { warning: 3, snooze: 6, max_snoozes: 1, hold: each(1, 4, 7) }
   each_explored(
@@ -325,7 +329,7 @@ test "and in every history of up to three events, with a hold" {
   )
 }
 
-test "and in any three steps that follow a minute of holding" {
+test "the model agrees in any three steps that follow a minute of holding" {
   set_time_limit(120s)
   rules = Policy { warning: 2, snooze: 5, max_snoozes: 1, hold: 4 }
   holding: List<Step> = [:build(3), :arrive(5, true), :work(1)]
@@ -350,7 +354,7 @@ test "and in any three steps that follow a minute of holding" {
   })
 }
 
-test "and with any two steps between a freeze and its thaw, and one after" {
+test "the model agrees in any two steps between a freeze and its thaw, and one after" {
   set_time_limit(120s)
   rules = Policy { warning: 3, snooze: 5, max_snoozes: 1, hold: 4 }
 

@@ -37,7 +37,7 @@ test "work that only the replacement loses, at any restart, makes a kind of its 
   expect counts_of([slept, "build 1h; {slept}; work 5m; restart"]) == [1, 1]
 }
 
-test "work that both lose, even at different restarts, doesn't" {
+test "work that both lose, even at different restarts, makes no kind of its own" {
   slept = "install A due 1d; sleep 1h"
   expect counts_of([slept, "{slept}; build 1h; work 30m; restart"]) == [2]
 }
