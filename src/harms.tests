@@ -1,6 +1,6 @@
+import ./explore { Scope }
 import ./history { Event }
 import ./samples { Short, SmallPolicy, Step, each_explored, each_late_deadline, events_for }
-import ./explore
 
 // The harms of the older scheduler, and of the replacement.
 fn both(text: Str, rules: Policy = Policy {}) -> (List<Harm>, List<Harm>) {
@@ -218,7 +218,7 @@ test "an early restart is a surprise in every explored history of up to four eve
   rules = Policy { warning: 3, snooze: each(3, 4) }
   each_explored(
     rules,
-    explore.Scope { max_events: 4, max_updates: 2 },
+    Scope { max_events: 4, max_updates: 2 },
     events => expect_early_restart_explained(rules, events),
   )
 }

@@ -3,13 +3,13 @@
 // timers, and calls none of the program's code.
 
 import ./desktop { Scheduler }
+import ./explore { Scope }
 import ./harms { Harm, harms_in }
 import ./history { Arrival, Event }
 import ./policy { Policy }
 import ./samples {
   Few, Short, SmallPolicy, Step, each_explored, each_late_deadline, each_three_of, events_for,
 }
-import ./explore
 
 data Pending {
   name: Text,
@@ -260,7 +260,7 @@ test "the model agrees in every explored history of up to four events" {
   rules = Policy { warning: 3, snooze: 6, max_snoozes: 1 }
   each_explored(
     rules,
-    explore.Scope { max_events: 4, max_updates: 2 },
+    Scope { max_events: 4, max_updates: 2 },
     events => expect_as_modeled(rules, events),
   )
 }
@@ -324,7 +324,7 @@ test "the model agrees in every explored history of up to three events, with a h
   rules = Policy { warning: 3, snooze: 6, max_snoozes: 1, hold: each(1, 4, 7) }
   each_explored(
     rules,
-    explore.Scope { max_events: 3, max_updates: 2 },
+    Scope { max_events: 3, max_updates: 2 },
     events => expect_as_modeled(rules, events),
   )
 }
