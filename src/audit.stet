@@ -287,8 +287,7 @@ pub spec fn Books.is_snoozed(self, policy: Policy, at: Int) -> Bool {
     and at + policy.warning < deadline
 }
 
-// **Rule 10.** An update that's installed later is no excuse for a warning that went up in a
-// snooze.
+// **Rule 5.** An update that's installed later is no excuse for a warning that went up in a snooze.
 pub spec fn Books.has_warned_too_soon(self, policy: Policy) -> Bool {
   warning = @coming.warning else return false
   when_warned = Books { ..self, coming: ComingRestart { ..@coming, deadline: warning.deadline } }
