@@ -354,7 +354,9 @@ fn Desktop.may_snooze(edit self) -> Bool {
 fn Desktop.snooze(edit self) {
   proved require @agrees_with(@books()) and @books().request is some(:snooze)
   claim if succeeds { @is_ready() }
-  claim @is_same_event(old self) and @now == old @now
+  claim @is_same_event(old self)
+    and @situation() == (old self).situation()
+    and @warning == old @warning
 
   if not @may_snooze() { return @respond(:snooze_refused) }
   @register.record_snooze(@now)
