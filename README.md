@@ -114,7 +114,7 @@ scheduler is charged with, worst first.
 | `LOSES WORK UNEXPECTEDLY` | A forced restart killed a build that had run for a minute or more, and that restart was a *surprise*, which is any of the next four. |
 | `cuts the warning short` | A restart was forced before the warning had been up for its full length, with no sleep or break. |
 | `restarts in a freeze` | A restart was forced while a change freeze was in force. |
-| `breaks a snooze` | A restart was forced before the latest snooze and a full warning after it had run. Either no deadline had arrived, or the warning went up during the snooze with every deadline more than a warning away. |
+| `breaks a snooze` | A restart was forced before the latest snooze and a full warning after it had run. Either no deadline had arrived, or the warning went up during the snooze while every installed update was more than a warning from its deadline. |
 | `ignores a build` | A restart was forced while a build was running, though some hold allowance was left and the deadline was more than a warning away. The older scheduler never uses any allowance. |
 | `kills a held build` | A forced restart killed a build that had run during a minute of holding. This isn't a surprise. |
 | `grants too many snoozes` | More than `--max-snoozes` were granted for one restart. |
